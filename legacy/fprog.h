@@ -44,8 +44,12 @@ enum fp_event { FP_OPERATOR, FP_LOAD, FP_EVENT_COUNT };
 
 enum fp_status {
   FP_OK,
-  FP_E_VALUE, /* the writer was given something that the format can't hold */
-  FP_E_FULL   /* the caller's buffer is too small */
+  FP_E_VALUE,      /* the writer was given something that the format can't hold */
+  FP_E_FULL,       /* the caller's buffer or table of steps is too small */
+  FP_E_DAMAGED,    /* the file doesn't follow the format, in any of its programs */
+  FP_E_NO_PROGRAM, /* the first program, or one that a link reached, isn't in the file */
+  FP_E_UNSET,      /* a segment inherits a setting that none has set */
+  FP_E_ENDLESS     /* the firing repeats forever, or links to a program that has already run */
 };
 
 uint16_t fp_crc(const uint8_t *data, size_t size);
@@ -69,5 +73,21 @@ void fp_write_wait(struct fp_writer *w, enum fp_event event);
 void fp_write_repeat(struct fp_writer *w, long first, long times);
 void fp_write_link(struct fp_writer *w, long program);
 enum fp_status fp_write_finish(struct fp_writer *w, size_t *size);
+
+/* The expander. A firing starts in air at FP_ROOM_TEMPERATURE, with no rate or hold time set.
+ * Settings pass from each step to the next one that runs, across repeats and links. */
+#define FP_ROOM_TEMPERATURE 20
+
+struct fp_step {
+  uint8_t program, segment;
+  uint8_t kind; /* FP_HEAT, FP_HOLD, FP_GAS or FP_WAIT */
+  uint8_t gas;
+  uint16_t temperature; /* when the step ends */
+  uint16_t value;       /* a heat's rate, a hold's minutes or a wait's event */
+};
+
+/* Fills `steps` with the firing that begins at `program`, and sets `count`. */
+enum fp_status fp_expand(const uint8_t *file, size_t size, uint8_t program, struct fp_step *steps,
+                         size_t capacity, size_t *count);
 
 #endif

@@ -1,0 +1,14 @@
+// A firing's steps, with the repeats and links unfolded and every setting filled in. Both the old
+// reader and the new one give these.
+import ./programs { Celsius, Event, Gas, Minutes, ProgramNumber, Rate, SegmentNumber }
+
+// A few nested repeats can unfold into more steps than could ever be printed (see NOTES.md).
+pub const max_steps = 1_000_000
+
+pub type StepLimit = Int where 0 <= it <= max_steps
+
+pub data Place { program: ProgramNumber, segment: SegmentNumber }
+pub type Action = ramp(Rate) | hold(Minutes) | switch_gas | wait(Event)
+
+// `temperature` and `gas` are as the step leaves them.
+pub data Step { place: Place, action: Action, temperature: Celsius, gas: Gas }
