@@ -1,4 +1,5 @@
 // Short ways to write programs in tests.
+import crc
 import ./programs { Celsius, Gas, Minutes, Program, ProgramNumber, Rate, Segment }
 
 pub fn heat(target: Celsius, rate: Rate? = none) -> Segment { :run(:heat(target, rate)) }
@@ -8,4 +9,25 @@ pub fn wait() -> Segment { :run(:wait(:operator)) }
 
 pub fn program(number: ProgramNumber, take segments: List<Segment>) -> Program {
   Program { number, name: "P{number}", segments }
+}
+
+// Adds the right checksum, so that a reader gets as far as a flaw in the contents.
+pub fn sealed(contents: [u8]) -> List<u8> {
+  checksum = u16(crc.HighCrc.of(0x1021, 16).update_raw(0xffff, contents))
+  concat([contents, checksum.le_bytes()])
+}
+
+// Turns any generated segments into ones that can be written, by aiming each repeat backwards.
+pub fn writable(segments: [Segment]) -> List<Segment> {
+  var fixed = List<Segment>()
+  for at, segment in segments.first_items(255) {
+    fixed.push(match segment {
+      :repeat(_, _) | :repeat_forever(_) if at == 0 => wait()
+      :repeat(first, times) => :repeat((first - 1) % at + 1, times)
+      :repeat_forever(first) => :repeat_forever((first - 1) % at + 1)
+      :run(_) | :link(_) => segment
+    })
+  }
+
+  fixed
 }

@@ -27,3 +27,14 @@ pub type Segment =
   | link(ProgramNumber)
 
 pub data Program { number: ProgramNumber, name: Text, segments: List<Segment> }
+
+// A repeat can only go back to an earlier segment. `at` counts from 0, and `first` from 1.
+pub fn Segment.can_stand_at(self, at: Int) -> Bool {
+  match self {
+    :repeat(first, _) | :repeat_forever(first) => first <= at
+    :run(_) | :link(_) => true
+  }
+}
+
+pub type ValidProgram = Program
+  where it.segments.size <= 255 and every at, segment in it.segments { segment.can_stand_at(at) }
