@@ -7,7 +7,15 @@ pub const max_steps = 1_000_000
 
 pub type StepLimit = Int where 0 <= it <= max_steps
 
+// Where every firing starts.
+pub const room_temperature = 20
+
 pub data Place { program: ProgramNumber, segment: SegmentNumber }
+
+pub Place is Shown {
+  fn text(self) -> Text { "program {@program}, segment {@segment}" }
+}
+
 pub type Action = ramp(Rate) | hold(Minutes) | switch_gas | wait(Event)
 
 // `temperature` and `gas` are as the step leaves them.

@@ -1,0 +1,112 @@
+// Turns stored programs into the steps of one firing. It follows the links, then unfolds the
+// repeats, and only then fills in the settings, since a segment can inherit a different one on each
+// pass.
+import ./programs { Celsius, Gas, Instruction, Minutes, ProgramNumber, Rate, Segment, ValidProgram }
+import ./steps { Action, Place, Step, StepLimit, room_temperature }
+
+pub type Refusal =
+  | no_program(ProgramNumber)
+  | broken_link(Place, to: ProgramNumber)
+  | endless_link(Place, to: ProgramNumber)
+  | endless_repeat(Place)
+  | no_rate(Place)
+  | no_hold_time(Place)
+  | too_long(Place, limit: StepLimit)
+
+Refusal is Shown {
+  fn text(self) -> Text {
+    match self {
+      :no_program(number) => "there's no program {number}"
+      :broken_link(place, to) => "{place} links to program {to}, which isn't in the file"
+      :endless_link(place, to) => "endless loop: {place} links back to program {to}"
+      :endless_repeat(place) => "endless loop: {place} repeats forever"
+      :no_rate(place) => "{place} inherits a rate, but none has been set"
+      :no_hold_time(place) => "{place} inherits a hold time, but none has been set"
+      :too_long(place, limit) => "{place} takes the firing past {limit.with_commas()} steps"
+    }
+  }
+}
+
+pub fn expand(programs: [ValidProgram], first: ProgramNumber, limit: StepLimit) -> List<Step> {
+  var unfolded = List<Placed>()
+  for program in follow_links(programs, first) { unfold(program, limit, edit unfolded) }
+
+  var settings = Settings {}, steps = List<Step>()
+  for placed in unfolded { steps.push(settings.run(placed)) }
+  steps
+}
+
+// Whether the segments after this one can never run.
+fn is_final(segment: Segment) -> Bool { segment is :link(_) | :repeat_forever(_) }
+
+// Returns the programs that run, in order. Nothing in a program is conditional, so one that's
+// reached twice would be reached forever.
+fn follow_links(programs: [ValidProgram], first: ProgramNumber) -> List<ValidProgram> {
+  var current =
+    programs.first_where(program => program.number == first) else fail Refusal.no_program(first)
+  var route = List<ValidProgram>(), has_run = [false; 256]
+  loop {
+    has_run[current.number] = true
+    route.push(current)
+    at = current.segments.find_where(is_final) else return route
+    place = Place { program: current.number, segment: at + 1 }
+    :link(to) = current.segments[at] else fail Refusal.endless_repeat(place)
+    if has_run[to] { fail Refusal.endless_link(place, to) }
+    current =
+      programs.first_where(program => program.number == to) else fail Refusal.broken_link(place, to)
+  }
+}
+
+data Placed { place: Place, instruction: Instruction }
+
+// Adds one program's instructions, in the order that they run. When a repeat is reached, its first
+// pass is already at the end of `unfolded`, inner repeats and all, so the others are copies of
+// that.
+fn unfold(program: ValidProgram, limit: StepLimit, edit unfolded: List<Placed>) {
+  var starts = List<Size>()
+  for at, segment in program.segments {
+    place = Place { program: program.number, segment: at + 1 }
+    starts.push(unfolded.size)
+    match segment {
+      :run(instruction) => {
+        if unfolded.size >= limit { fail Refusal.too_long(place, limit) }
+        unfolded.push(Placed { place, instruction })
+      }
+      :repeat(first, times) => {
+        pass = copy unfolded[starts[first - 1]..]
+        if pass.size > (limit - unfolded.size) / times { fail Refusal.too_long(place, limit) }
+        for _ in 0..times { unfolded.extend(pass) }
+      }
+      :link(_) | :repeat_forever(_) => return
+    }
+  }
+}
+
+// What each step inherits from those before it.
+type Settings {
+  temperature: Celsius = room_temperature,
+  gas: Gas = :air,
+  rate: Rate? = none,
+  hold_time: Minutes? = none,
+}
+
+fn Settings.run(edit self, placed: Placed) -> Step {
+  action: Action = match placed.instruction {
+    :heat(target, rate) => {
+      @temperature = target
+      @rate = rate else @rate
+      :ramp(@rate else fail Refusal.no_rate(placed.place))
+    }
+    :hold(minutes) => {
+      @hold_time = minutes else @hold_time
+      :hold(@hold_time else fail Refusal.no_hold_time(placed.place))
+    }
+    :switch_gas(gas) => {
+      @gas = gas
+      :switch_gas
+    }
+    :wait(event) => :wait(event)
+  }
+
+  Step { place: placed.place, action, temperature: @temperature, gas: @gas }
+}
