@@ -1,5 +1,7 @@
 // Short ways to write programs in tests.
 import crc
+import ./expander
+import ./steps { Step }
 import ./programs { Celsius, Gas, Minutes, Program, ProgramNumber, Rate, Segment }
 
 pub fn heat(target: Celsius, rate: Rate? = none) -> Segment { :run(:heat(target, rate)) }
@@ -9,6 +11,10 @@ pub fn wait() -> Segment { :run(:wait(:operator)) }
 
 pub fn program(number: ProgramNumber, take segments: List<Segment>) -> Program {
   Program { number, name: "P{number}", segments }
+}
+
+pub fn steps_of(take segments: List<Segment>) -> List<Step> {
+  expander.expand([program(1, segments)], 1, 1000)
 }
 
 // Adds the right checksum, so that a reader gets as far as a flaw in the contents.

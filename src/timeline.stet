@@ -1,0 +1,57 @@
+// When each step of a firing happens, and which temperatures it covers.
+import ./programs { Celsius, Rate }
+import ./steps { Step, max_steps, room_temperature }
+
+// The time since the firing began. After a wait it's only a minimum, which counts the wait as 0.
+pub data Elapsed { seconds: Size, is_minimum: Bool }
+
+pub Elapsed is Shown {
+  fn text(self) -> Text {
+    if @is_minimum { ">={clock(@seconds)}" } else { clock(@seconds) }
+  }
+}
+
+// As hours, minutes and seconds, such as 26:05:00.
+pub fn clock(seconds: Size) -> Text {
+  "{seconds / 3600}:{(seconds / 60 % 60).zero_pad(2)}:{(seconds % 60).zero_pad(2)}"
+}
+
+// A step, with the time and the temperature that it starts from.
+pub data Stage { step: Step, start: Elapsed, from: Celsius }
+
+pub fn Stage.lowest(self) -> Celsius { min(@from, @step.temperature) }
+pub fn Stage.highest(self) -> Celsius { max(@from, @step.temperature) }
+
+pub type StageSeconds = Int where 0 <= it <= 65_535 * 3600
+
+// This rounds up to a whole second, so that a ramp is never faster than its rate.
+pub fn ramp_seconds(degrees: Celsius, rate: Rate) -> StageSeconds {
+  (degrees * 3600).ceil_div(rate)
+}
+
+// The least time that the stage takes, which is exact unless it's a wait.
+pub fn Stage.seconds(self) -> StageSeconds {
+  match @step.action {
+    :ramp(rate) => ramp_seconds(@highest() - @lowest(), rate)
+    :hold(minutes) => minutes * 60
+    :switch_gas | :wait(_) => 0
+  }
+}
+
+pub data Timeline { stages: List<Stage>, finish: Elapsed }
+
+pub fn plan(steps: [Step]) -> Timeline {
+  require steps.size <= max_steps
+
+  var stages = List<Stage>(), now = Elapsed { seconds: 0, is_minimum: false }
+  var temperature: Celsius = room_temperature
+  for step in steps {
+    stage = Stage { step, start: now, from: temperature }
+    now.seconds += stage.seconds()
+    if step.action is :wait(_) { now.is_minimum = true }
+    temperature = step.temperature
+    stages.push(stage)
+  }
+
+  Timeline { stages, finish: now }
+}
