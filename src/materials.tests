@@ -1,0 +1,54 @@
+const header = "material,band,from_c,to_c,max_heating_c_per_h,max_cooling_c_per_h,max_minutes,gases"
+
+test "a material has its own rows, in any case, and a blank cell is no limit" {
+  text = """
+    {header}
+    alumina,burnout,0,600,60,120,900,air Oxygen
+    zirconia,all,0,1500,1,1,1,argon
+    ,,,,,,,
+    Alumina , sintering, 600, 1650, , , ,\u{20}
+    """
+  burnout = Band {
+    name: "burnout",
+    from: 0,
+    to: 600,
+    max_heating: 60,
+    max_cooling: 120,
+    max_minutes: 900,
+    gases: some([:air, :oxygen]),
+  }
+
+  expect read(text, "ALUMINA").bands == [burnout, Band { name: "sintering", from: 600, to: 1650 }]
+}
+
+test "a spreadsheet's byte-order mark and line endings are accepted" {
+  expect read("\u{feff}{header}\r\nclay,\"low, slow\",0,9,,,,\r\n", "clay").bands[0].name
+    == "low, slow"
+}
+
+fn complaint(text: Str) -> Text {
+  _ = read(text, "clay") catch e { return "{e}" }
+  "none"
+}
+
+test "a mistake in any material's row is refused" {
+  expect complaint("{header}\nglass,a,9,{each(8, 9)},,,,") == "line 2: from_c has to be below to_c"
+  expect complaint("{header}\n{each(",a", "glass,")},0,9,,,,")
+    == "line 2: the material and the band both need a name"
+  expect complaint("{header}\nglass,a,0,9,,,,air steam")
+    == "line 2: \"steam\" isn't one of air, nitrogen, argon, oxygen, hydrogen"
+  expect complaint("{header}\nglass,a,0,9,{each("-1", "1.5", "fast")},,,")
+    .contains("max_heating_c_per_h")
+  expect complaint("{header}\nglass,a,0,9").contains("line 2")
+}
+
+test "a column can't be missing, unknown or given twice" {
+  expect complaint(header.replace(",gases", "")) == "the column \"gases\" is missing"
+  expect complaint("{header},min_minutes").starts_with("the column \"min_minutes\" isn't one of")
+  expect complaint("{header},{each("gases", " gases")}\nclay,a,0,9,,,,,air").contains("line 1")
+}
+
+test "a material with no rows is refused" {
+  expect complaint("{header}\nglass,a,0,9,,,,") == "there are no limits for \"clay\""
+  expect complaint("") == "the column \"material\" is missing"
+}
