@@ -18,5 +18,14 @@ pub Place is Shown {
 
 pub type Action = ramp(Rate) | hold(Minutes) | switch_gas | wait(Event)
 
+pub fn Action.words(self) -> Text {
+  match self {
+    :ramp(rate) => "ramp at {rate} °C/h"
+    :hold(minutes) => "hold for {minutes} min"
+    :switch_gas => "switch gas"
+    :wait(event) => "wait for the {event.name}"
+  }
+}
+
 // `temperature` and `gas` are as the step leaves them.
 pub data Step { place: Place, action: Action, temperature: Celsius, gas: Gas }
