@@ -1,0 +1,25 @@
+#!/bin/sh
+# Runs the longest firing, two that are too long, and the longest chain of links.
+set -eu
+root=$(dirname "$0")/..
+
+cc -I"$root/legacy" -o largest "$root/test/largest.c" "$root/legacy/fp_write.c" "$root/legacy/fp_crc.c"
+./largest > largest.fp
+
+# Fifteen bands that meet, and cover every temperature.
+echo material,band,from_c,to_c,max_heating_c_per_h,max_cooling_c_per_h,max_minutes,gases > limits.csv
+for band in $(seq 0 14); do
+  echo "clay,band $band,$((band * 4369)),$((band * 4369 + 4369)),1,1,,air" >> limits.csv
+done
+
+expect() {
+  code=0
+  "$PROGRAM" largest.fp "$1" --limits limits.csv --material clay > out 2>&1 || code=$?
+  [ "$code" = "$2" ] && grep -qF "$3" out || { echo "program $1 gave $code: $(tail -n 3 out)"; exit 1; }
+}
+
+expect 1 0 "Finishes after $((65535 * 1000000 - 20)):00:00."
+test "$(grep -c 'ramp at 1 ' out)" = 1000000
+expect 2 3 'past 1,000,000 steps'
+expect 3 3 'past 1,000,000 steps'
+expect 4 0 "Finishes after $((253 * (2 * 252 - 1))):00:00."
