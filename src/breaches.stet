@@ -14,22 +14,139 @@ pub data Span { from: Celsius, to: Celsius }
 // `stage` and `band` are positions in the lists that were checked.
 pub type Breach = in_band(stage: Size, band: Size, Fault) | uncovered(stage: Size, Span)
 
+// Whether the stage goes between `degree` and the one above it, in the band, faster than it allows.
+spec fn rushes_through(stage: Stage, band: Band, degree: Int) -> Bool {
+  :ramp(rate) = stage.step.action else return false
+  heats = stage.from <= degree < stage.step.temperature
+  cools = stage.step.temperature <= degree < stage.from
+  band.from <= degree < band.to
+    and ((heats and band.max_heating is some(fastest_up) and rate > fastest_up)
+      or (cools and band.max_cooling is some(fastest_down) and rate > fastest_down))
+}
+
+// These count in half degrees, so that an odd number stands for all that's between two whole ones.
+spec fn reaches(stage: Stage, halves: Int) -> Bool {
+  2 * stage.from <= halves <= 2 * stage.step.temperature
+    or 2 * stage.step.temperature <= halves <= 2 * stage.from
+}
+
+spec fn is_covered(bands: [Band], halves: Int) -> Bool {
+  any band in bands { 2 * band.from <= halves <= 2 * band.to }
+}
+
+spec fn stays_in(stage: Stage, band: Band) -> Bool {
+  stage.step.action is :hold(_) | :wait(_) and band.from <= stage.step.temperature <= band.to
+}
+
+spec fn enters(stage: Stage, band: Band) -> Bool {
+  stays_in(stage, band) or any halves: Int {
+    reaches(stage, halves) and 2 * band.from < halves < 2 * band.to
+  }
+}
+
 // Returns every breach, in the order of the stages.
 pub fn find(stages: [Stage], bands: [Band]) -> List<Breach> {
+  // A ramp is reported for a band exactly when it's too fast for some degree of that band.
+  claim every at, stage in stages {
+    every index, band in bands {
+      result.has(:in_band(at, index, :too_fast))
+        == any degree: Int { rushes_through(stage, band, degree) }
+    }
+  }
+
+  // A firing with no breaches never reaches a temperature that the limits say nothing about.
+  claim if result.is_empty() {
+    every stage in stages {
+      every halves: Int {
+        if reaches(stage, halves) { is_covered(bands, halves) }
+      }
+    }
+  }
+
+  // Nor is it ever in a band in a gas that the band doesn't allow.
+  claim if result.is_empty() {
+    every stage in stages {
+      every band in bands {
+        if enters(stage, band) and band.gases is some(allowed) { allowed.has(stage.step.gas) }
+      }
+    }
+  }
+
+  // Nor does it pass a band's time limit, or wait where it might.
+  claim if result.is_empty() {
+    every band in bands {
+      if band.max_minutes is some(limit) {
+        stages.sum(stage => Int(seconds_in(stage, band))) <= limit * 60 and every stage in stages {
+          not (stage.step.action is :wait(_) and stays_in(stage, band))
+        }
+      }
+    }
+  }
+
   overstays = bands.map(band => overstay(stages, band))
   var found = List<Breach>()
   for at, stage in stages {
-    for index, band in bands {
-      if is_too_fast(stage, band) { found.push(:in_band(at, index, :too_fast)) }
-      if has_wrong_gas(stage, band) { found.push(:in_band(at, index, :wrong_gas)) }
-      if overstays[index] == at { found.push(:in_band(at, index, :too_long)) }
-      if is_open_wait(stage, band) { found.push(:in_band(at, index, :open_wait)) }
+    invariant every position, each in stages {
+      every index, band in bands {
+        found.has(:in_band(position, index, :too_fast))
+          == (position < at and is_too_fast(each, band))
+      }
     }
 
-    for span in uncovered_spans(stage, bands) { found.push(:uncovered(at, span)) }
+    invariant if found.is_empty() {
+      every overstay_at in overstays {
+        if overstay_at is some(late) { late >= at }
+      }
+    }
+
+    found.append(stage_breaches(at, stage, bands, overstays))
+  }
+
+  prove if found.is_empty() {
+    every index, band in bands { overstays[index] is none and overstay(stages, band) is none }
   }
 
   found
+}
+
+// `overstays` has, for each band, the stage during which its time runs out.
+fn stage_breaches(at: Size, stage: Stage, bands: [Band], overstays: [Size?]) -> List<Breach> {
+  require overstays.size == bands.size
+  claim every position: Size {
+    every index, band in bands {
+      result.has(:in_band(position, index, :too_fast))
+        == (position == at and is_too_fast(stage, band))
+    }
+  }
+
+  claim if result.is_empty() {
+    every index, band in bands {
+      not has_wrong_gas(stage, band) and not is_open_wait(stage, band) and overstays[index] != at
+    }
+  }
+
+  claim if result.is_empty() {
+    every halves: Int {
+      if reaches(stage, halves) { is_covered(bands, halves) }
+    }
+  }
+
+  var found = List<Breach>()
+  for index, band in bands {
+    invariant every position: Size {
+      every other, each in bands {
+        found.has(:in_band(position, other, :too_fast))
+          == (position == at and other < index and is_too_fast(stage, each))
+      }
+    }
+
+    if is_too_fast(stage, band) { found.push(:in_band(at, index, :too_fast)) }
+    if has_wrong_gas(stage, band) { found.push(:in_band(at, index, :wrong_gas)) }
+    if overstays[index] == at { found.push(:in_band(at, index, :too_long)) }
+    if is_open_wait(stage, band) { found.push(:in_band(at, index, :open_wait)) }
+  }
+
+  found + uncovered_spans(stage, bands).map(span => Breach.uncovered(at, span))
 }
 
 // Only a stage that stays on a band's edge is in the band there (see NOTES.md).
@@ -48,6 +165,16 @@ pub fn rate_limit(stage: Stage, band: Band) -> Limit? {
 }
 
 fn is_too_fast(stage: Stage, band: Band) -> Bool {
+  claim result == any degree: Int { rushes_through(stage, band, degree) }
+
+  // If there's such a degree, the lowest that the stage and the band share is one.
+  prove if is_in(stage, band)
+      and stage.step.action is :ramp(speed)
+      and rate_limit(stage, band) is some(most)
+      and speed > most {
+    rushes_through(stage, band, max(stage.lowest(), band.from))
+  }
+
   :ramp(rate) = stage.step.action else return false
   is_in(stage, band) and rate_limit(stage, band) is some(limit) and rate > limit
 }
@@ -69,6 +196,11 @@ pub fn seconds_in(stage: Stage, band: Band) -> StageSeconds {
 
 // Returns the stage during which the band's time runs out, if it does.
 fn overstay(stages: [Stage], band: Band) -> Size? {
+  claim if result is some(at) { at < stages.size }
+  claim if result is none and band.max_minutes is some(limit) {
+    stages.sum(stage => Int(seconds_in(stage, band))) <= limit * 60
+  }
+
   var seconds_left = i128(try band.max_minutes) * 60
   for at, stage in stages {
     seconds_left -= seconds_in(stage, band)
@@ -80,6 +212,12 @@ fn overstay(stages: [Stage], band: Band) -> Size? {
 
 // Returns the stage's temperatures that are in no band, from the lowest up.
 fn uncovered_spans(stage: Stage, bands: [Band]) -> List<Span> {
+  claim if result.is_empty() {
+    every halves: Int {
+      if reaches(stage, halves) { is_covered(bands, halves) }
+    }
+  }
+
   var spans = List<Span>(), from = stage.lowest()
   highest = stage.highest()
   if from == highest and not bands.any(band => band.from <= from <= band.to) {
@@ -87,6 +225,12 @@ fn uncovered_spans(stage: Stage, bands: [Band]) -> List<Span> {
   }
 
   while from < highest {
+    invariant if spans.is_empty() and (from > stage.lowest() or from == highest) {
+      every halves: Int {
+        if 2 * stage.lowest() <= halves <= 2 * from { is_covered(bands, halves) }
+      }
+    }
+
     if bands.first_where(band => band.from <= from < band.to) is some(covering) {
       from = covering.to
       continue

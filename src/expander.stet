@@ -27,12 +27,32 @@ Refusal is Shown {
   }
 }
 
+// Whether a firing that starts at this program reaches an end, by at most this many links.
+spec fn ends(programs: [ValidProgram], number: Int, links: Int) -> Bool {
+  if links < 0 { return false }
+  program = programs.first_where(each => each.number == number) else return false
+  match program.segments.first_where(segment => segment is :link(_) | :repeat_forever(_)) {
+    none => true
+    some(:link(to)) => ends(programs, to, links - 1)
+    some(_) => false
+  }
+}
+
 pub fn expand(programs: [ValidProgram], first: ProgramNumber, limit: StepLimit) -> List<Step> {
+  claim terminates
+  claim if succeeds { ends(programs, first, 255) }
+  claim if succeeds { result.size <= limit }
+
   var unfolded = List<Placed>()
   for program in follow_links(programs, first) { unfold(program, limit, edit unfolded) }
 
   var settings = Settings {}, steps = List<Step>()
-  for placed in unfolded { steps.push(settings.run(placed)) }
+  for at, placed in unfolded {
+    invariant steps.size == at
+
+    steps.push(settings.run(placed))
+  }
+
   steps
 }
 
@@ -42,10 +62,18 @@ fn is_final(segment: Segment) -> Bool { segment is :link(_) | :repeat_forever(_)
 // Returns the programs that run, in order. Nothing in a program is conditional, so one that's
 // reached twice would be reached forever.
 fn follow_links(programs: [ValidProgram], first: ProgramNumber) -> List<ValidProgram> {
+  claim if succeeds { ends(programs, first, 255) }
+
   var current =
     programs.first_where(program => program.number == first) else fail Refusal.no_program(first)
   var route = List<ValidProgram>(), has_run = [false; 256]
   loop {
+    invariant not has_run[current.number]
+    invariant programs.first_where(program => program.number == current.number) == some(current)
+    invariant route.size == has_run.count(ran => ran)
+    invariant ends(programs, first, 255) == ends(programs, current.number, 255 - route.size)
+    decreases has_run.count(ran => not ran)
+
     has_run[current.number] = true
     route.push(current)
     at = current.segments.find_where(is_final) else return route
@@ -63,8 +91,13 @@ data Placed { place: Place, instruction: Instruction }
 // pass is already at the end of `unfolded`, inner repeats and all, so the others are copies of
 // that.
 fn unfold(program: ValidProgram, limit: StepLimit, edit unfolded: List<Placed>) {
+  require unfolded.size <= limit
+  claim unfolded.size <= limit
+
   var starts = List<Size>()
   for at, segment in program.segments {
+    invariant unfolded.size <= limit
+
     place = Place { program: program.number, segment: at + 1 }
     starts.push(unfolded.size)
     match segment {
@@ -75,7 +108,13 @@ fn unfold(program: ValidProgram, limit: StepLimit, edit unfolded: List<Placed>) 
       :repeat(first, times) => {
         pass = copy unfolded[starts[first - 1]..]
         if pass.size > (limit - unfolded.size) / times { fail Refusal.too_long(place, limit) }
-        for _ in 0..times { unfolded.extend(pass) }
+        spec before = unfolded.size
+        prove before + pass.size * times <= limit
+        for copies in 0..times {
+          invariant unfolded.size == before + pass.size * copies
+
+          unfolded.extend(pass)
+        }
       }
       :link(_) | :repeat_forever(_) => return
     }

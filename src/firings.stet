@@ -32,6 +32,13 @@ fn describe(step: Step?) -> Text {
 }
 
 pub fn read(file: [u8], first: ProgramNumber) -> Firing {
+  // The steps are those that the old reader gave for this file and program.
+  claim if succeeds {
+    any OldReader.expand(given, number, _) returned theirs {
+      given == file and number == first and theirs == result.steps
+    }
+  }
+
   firing = read_with_new_reader(file, first) catch e {
     _ = OldReader.expand(file, first, max_steps) catch _ { fail Refused { reason: "{e}" } }
     fail Mismatch.only_new_refuses("{e}")
@@ -53,6 +60,8 @@ fn read_with_new_reader(file: [u8], first: ProgramNumber) -> Firing {
 }
 
 fn first_difference(ours: [Step], theirs: [Step]) -> Size? {
+  claim (result is none) == (ours == theirs)
+
   shared_size = min(ours.size, theirs.size)
   for at in 0..shared_size {
     if ours[at] != theirs[at] { return at }

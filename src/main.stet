@@ -1,6 +1,8 @@
 // furnace FILE PROGRAM --limits CSV --material NAME
 //
 // Prints the timeline of one firing, and its breaches of a material's limits.
+must only panic explicitly
+
 import cli
 import io
 import system

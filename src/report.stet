@@ -24,7 +24,7 @@ pub fn write<E>(
   count = if found.is_empty() { "No breaches" } else { found.size.with_noun("breach", "breaches") }
   bands = material.bands.size.with_noun("band", "bands")
   print("{count} of the limits for {printf.replace_control_chars(material.name)} ({bands}).")
-  for breach in found { print(breach_line(breach, planned.stages, material.bands)) }
+  for breach in found { print(breach_line(breach, planned, material.bands)) }
 }
 
 fn row(
@@ -62,20 +62,28 @@ fn finish_line(planned: Timeline) -> Text {
   "Finishes after {time} at the earliest, since a wait has no fixed length."
 }
 
-fn breach_line(breach: Breach, stages: [Stage], bands: [Band]) -> Text {
-  (position, words) = match breach {
-    :in_band(at, band, fault) => (at, fault_words(fault, stages[at], bands[band], stages))
-    :uncovered(at, span) => (at, "no band covers {span_words(span)}")
+fn breach_line(breach: Breach, planned: Timeline, bands: [Band]) -> Text {
+  at = match breach {
+    :in_band(position, _, _) | :uncovered(position, _) => position
   }
 
-  "  step {position + 1} ({stages[position].step.place}): {words}"
+  stage = planned.stages.get(at) else panic("the breach was found in this timeline")
+  words = match breach {
+    :in_band(_, index, fault) => {
+      band = bands.get(index) else panic("the breach was found in these bands")
+      fault_words(fault, stage, band, planned)
+    }
+    :uncovered(_, span) => "no band covers {span_words(span)}"
+  }
+
+  "  step {at + 1} ({stage.step.place}): {words}"
 }
 
 fn span_words(span: Span) -> Text {
   if span.from == span.to { "{span.from} °C" } else { "{span.from} to {span.to} °C" }
 }
 
-fn fault_words(fault: Fault, stage: Stage, band: Band, stages: [Stage]) -> Text {
+fn fault_words(fault: Fault, stage: Stage, band: Band, planned: Timeline) -> Text {
   in_band = "in {printf.replace_control_chars(band.name)} ({band.from} to {band.to} °C)"
   match fault {
     :too_fast => {
@@ -90,7 +98,7 @@ fn fault_words(fault: Fault, stage: Stage, band: Band, stages: [Stage]) -> Text 
     }
     :too_long => {
       limit = band.max_minutes else panic("it broke a limit")
-      total = clock(stages.sum(each => Int(breaches.seconds_in(each, band))))
+      total = clock(planned.stages.sum(each => Int(breaches.seconds_in(each, band))))
       "passes the limit of {limit} min {in_band}, where the firing spends at least {total}"
     }
     :open_wait => {

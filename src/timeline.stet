@@ -26,6 +26,8 @@ pub type StageSeconds = Int where 0 <= it <= 65_535 * 3600
 
 // This rounds up to a whole second, so that a ramp is never faster than its rate.
 pub fn ramp_seconds(degrees: Celsius, rate: Rate) -> StageSeconds {
+  claim result * rate >= degrees * 3600 and (result - 1) * rate < degrees * 3600
+
   (degrees * 3600).ceil_div(rate)
 }
 
@@ -38,10 +40,25 @@ pub fn Stage.seconds(self) -> StageSeconds {
   }
 }
 
-pub data Timeline { stages: List<Stage>, finish: Elapsed }
+pub data Timeline { stages: List<Stage>, finish: Elapsed } where stages.size <= max_steps
 
 pub fn plan(steps: [Step]) -> Timeline {
   require steps.size <= max_steps
+
+  // Each step has a stage, which starts from the temperature that the last one left.
+  claim result.stages.size == steps.size
+  claim every at, stage in result.stages {
+    stage.step == steps[at]
+      and stage.from == if at == 0 { room_temperature } else { steps[at - 1].temperature }
+  }
+
+  // A time is a minimum exactly when a wait comes before it.
+  claim result.finish.is_minimum == steps.any(step => step.action is :wait(_))
+  claim every at, stage in result.stages {
+    stage.start.is_minimum == steps[..at].any(step => step.action is :wait(_))
+  }
+
+  claim result.finish.seconds == result.stages.sum(stage => Int(stage.seconds()))
 
   var stages = List<Stage>(), now = Elapsed { seconds: 0, is_minimum: false }
   var temperature: Celsius = room_temperature
