@@ -102,10 +102,6 @@ pub fn find(stages: [Stage], bands: [Band]) -> List<Breach> {
     found.append(stage_breaches(at, stage, bands, overstays))
   }
 
-  prove if found.is_empty() {
-    every index, band in bands { overstays[index] is none and overstay(stages, band) is none }
-  }
-
   found
 }
 

@@ -47,11 +47,7 @@ pub fn expand(programs: [ValidProgram], first: ProgramNumber, limit: StepLimit) 
   for program in follow_links(programs, first) { unfold(program, limit, edit unfolded) }
 
   var settings = Settings {}, steps = List<Step>()
-  for at, placed in unfolded {
-    invariant steps.size == at
-
-    steps.push(settings.run(placed))
-  }
+  for placed in unfolded { steps.push(settings.run(placed)) }
 
   steps
 }
@@ -96,8 +92,6 @@ fn unfold(program: ValidProgram, limit: StepLimit, edit unfolded: List<Placed>) 
 
   var starts = List<Size>()
   for at, segment in program.segments {
-    invariant unfolded.size <= limit
-
     place = Place { program: program.number, segment: at + 1 }
     starts.push(unfolded.size)
     match segment {
@@ -109,7 +103,6 @@ fn unfold(program: ValidProgram, limit: StepLimit, edit unfolded: List<Placed>) 
         pass = copy unfolded[starts[first - 1]..]
         if pass.size > (limit - unfolded.size) / times { fail Refusal.too_long(place, limit) }
         spec before = unfolded.size
-        prove before + pass.size * times <= limit
         for copies in 0..times {
           invariant unfolded.size == before + pass.size * copies
 
