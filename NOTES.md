@@ -19,3 +19,18 @@
 4. After a wait with no fixed length, every time is given as a minimum, and never as exact.
 5. An endless loop is refused. The command never hangs on one, or shows part of one as a firing.
 6. A damaged file, or a setting that nothing has set, is refused and never guessed at.
+
+## Other rules
+- A firing starts at 20 °C in air, with no rate or hold time set.
+- Settings are inherited in the order that steps run, so a repeat's second pass inherits from the end
+  of its first, and a linked program inherits from the one that linked to it.
+- A repeat's count is of the passes after the first. Repeats may nest or overlap.
+- A ramp's time, and its time in each band, is rounded up to a whole second. A gas switch takes no
+  time. A wait stays at the temperature that it began at.
+- Damage anywhere in the file refuses every program in it. A loop, a broken link or an unset setting
+  only refuses the firings that reach it. A program with no segments is a firing with no steps.
+- A rate or a time that equals its limit is within it.
+- A step has a breach for each band that it breaks, on every pass of a repeat. A band's time limit is
+  reported once, at the step that passes it.
+- A mistake in any row of the limits, or a column that's missing or unknown, refuses the whole file.
+  Case is ignored in the names of materials and gases.
