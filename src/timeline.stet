@@ -31,8 +31,21 @@ pub fn ramp_seconds(degrees: Celsius, rate: Rate) -> StageSeconds {
   (degrees * 3600).ceil_div(rate)
 }
 
+// Whether this is the stage's length. A ramp's is the first whole second by which its rate has
+// covered its degrees.
+pub spec fn lasts(stage: Stage, seconds: Int) -> Bool {
+  degrees = (stage.step.temperature - stage.from).abs()
+  match stage.step.action {
+    :ramp(rate) => (seconds - 1) * rate < degrees * 3600 <= seconds * rate
+    :hold(minutes) => seconds == minutes * 60
+    :switch_gas | :wait(_) => seconds == 0
+  }
+}
+
 // The least time that the stage takes, which is exact unless it's a wait.
 pub fn Stage.seconds(self) -> StageSeconds {
+  claim lasts(self, result)
+
   match @step.action {
     :ramp(rate) => ramp_seconds(@highest() - @lowest(), rate)
     :hold(minutes) => minutes * 60
@@ -58,7 +71,17 @@ pub fn plan(steps: [Step]) -> Timeline {
     stage.start.is_minimum == steps[..at].any(step => step.action is :wait(_))
   }
 
+  // A stage starts as soon as all those before it have run, and the finish comes after the last.
+  claim every at, stage in result.stages {
+    stage.start.seconds == result.stages[..at].sum(earlier => Int(earlier.seconds()))
+  }
+
   claim result.finish.seconds == result.stages.sum(stage => Int(stage.seconds()))
+
+  // Nobody is told that the firing is over while a step is still running.
+  claim every stage in result.stages {
+    stage.start.seconds + stage.seconds() <= result.finish.seconds
+  }
 
   var stages = List<Stage>(), now = Elapsed { seconds: 0, is_minimum: false }
   var temperature: Celsius = room_temperature

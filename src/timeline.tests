@@ -18,6 +18,12 @@ test "a ramp's time is rounded up to a second" {
   expect plan(steps_of([heat(20, 7)])).finish.seconds == 0
 }
 
+test "each ramp is rounded by itself, whether it heats or cools" {
+  timeline = plan(steps_of([heat(21, 7), heat(20), heat(21, 65_535), heat(20)]))
+  expect timeline.stages.map(stage => Int(stage.start.seconds)) == [0, 515, 1030, 1031]
+  expect timeline.finish.seconds == 1032
+}
+
 test "every time after a wait is a minimum" {
   timeline = plan(steps_of([hold(10), wait(), hold(), hold()]))
   expect timeline.stages.map(stage => "{stage.start}")
