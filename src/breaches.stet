@@ -35,13 +35,33 @@ spec fn is_covered(bands: [Band], halves: Int) -> Bool {
 }
 
 spec fn stays_in(stage: Stage, band: Band) -> Bool {
-  stage.step.action is :hold(_) | :wait(_) and band.from <= stage.step.temperature <= band.to
+  stage.step.action is :hold(_) | :wait(_) and any halves: Int {
+    reaches(stage, halves) and 2 * band.from <= halves <= 2 * band.to
+  }
 }
 
 spec fn enters(stage: Stage, band: Band) -> Bool {
   stays_in(stage, band) or any halves: Int {
     reaches(stage, halves) and 2 * band.from < halves < 2 * band.to
   }
+}
+
+// How many of the band's degrees the stage goes through, counted one by one.
+spec fn degrees_in(stage: Stage, band: Band) -> Int {
+  range_list(band.from, band.to).count(degree => reaches(stage, 2 * degree + 1))
+}
+
+// The seconds that count toward the band's time limit. A ramp's are rounded up.
+spec fn time_in(stage: Stage, band: Band) -> Int {
+  match stage.step.action {
+    :ramp(rate) => (degrees_in(stage, band) * 3600 + rate - 1) / rate
+    :hold(minutes) => if stays_in(stage, band) { minutes * 60 } else { 0 }
+    :switch_gas | :wait(_) => 0
+  }
+}
+
+spec fn overruns(stages: [Stage], band: Band) -> Bool {
+  band.max_minutes is some(limit) and stages.sum(stage => time_in(stage, band)) > limit * 60
 }
 
 // Returns every breach, in the order of the stages.
@@ -75,8 +95,8 @@ pub fn find(stages: [Stage], bands: [Band]) -> List<Breach> {
   // Nor does it pass a band's time limit, or wait where it might.
   claim if result.is_empty() {
     every band in bands {
-      if band.max_minutes is some(limit) {
-        stages.sum(stage => Int(seconds_in(stage, band))) <= limit * 60 and every stage in stages {
+      if band.max_minutes is not none {
+        not overruns(stages, band) and every stage in stages {
           not (stage.step.action is :wait(_) and stays_in(stage, band))
         }
       }
@@ -147,6 +167,13 @@ fn stage_breaches(at: Size, stage: Stage, bands: [Band], overstays: [Size?]) -> 
 
 // Only a stage that stays on a band's edge is in the band there (see NOTES.md).
 fn is_in(stage: Stage, band: Band) -> Bool {
+  claim result == enters(stage, band)
+
+  // If they share a temperature, the stage's nearest to the band's lower edge is one. So is its
+  // nearest to the half degree above that, if they share more than an edge.
+  prove reaches(stage, (2 * band.from).clamp(2 * stage.lowest(), 2 * stage.highest()))
+    and reaches(stage, (2 * band.from + 1).clamp(2 * stage.lowest(), 2 * stage.highest()))
+
   match stage.step.action {
     :hold(_) | :wait(_) => stage.lowest() <= band.to and stage.highest() >= band.from
     :ramp(_) | :switch_gas => stage.lowest() < band.to and stage.highest() > band.from
@@ -185,17 +212,31 @@ fn is_open_wait(stage: Stage, band: Band) -> Bool {
 
 // The least time that the stage spends in the band.
 pub fn seconds_in(stage: Stage, band: Band) -> StageSeconds {
+  claim result == time_in(stage, band)
+
+  // Rounding never hides any of a ramp's time, and no band is charged more than the whole stage.
+  claim if stage.step.action is :ramp(speed) { result * speed >= degrees_in(stage, band) * 3600 }
+  claim result <= stage.seconds()
+
+  proof degrees_overlap(stage, band.from, band.to)
   if not is_in(stage, band) { return 0 }
   :ramp(rate) = stage.step.action else return stage.seconds()
   ramp_seconds(min(stage.highest(), band.to) - max(stage.lowest(), band.from), rate)
 }
 
+proof fn degrees_overlap(stage: Stage, from: Int, to: Int) {
+  require from <= to
+  claim range_list(from, to).count(degree => reaches(stage, 2 * degree + 1))
+    == max(min(stage.highest(), to) - max(stage.lowest(), from), 0)
+  decreases to - from
+
+  if from < to { degrees_overlap(stage, from, to - 1) }
+}
+
 // Returns the stage during which the band's time runs out, if it does.
 fn overstay(stages: [Stage], band: Band) -> Size? {
   claim if result is some(at) { at < stages.size }
-  claim if result is none and band.max_minutes is some(limit) {
-    stages.sum(stage => Int(seconds_in(stage, band))) <= limit * 60
-  }
+  claim if result is none { not overruns(stages, band) }
 
   var seconds_left = i128(try band.max_minutes) * 60
   for at, stage in stages {

@@ -46,6 +46,14 @@ test "time in a band adds up over ramps, holds and repeats, and is reported once
   expect check([heat(1100, 100)], Band { ..peak, max_minutes: Int.max_value() }) == []
 }
 
+test "each ramp's time in a band is rounded up, and a second too many is a breach" {
+  narrow = Band { name: "narrow", from: 100, to: 102, max_minutes: 1 }
+  expect check([heat(200, 120)], narrow) == []
+  expect check([heat(200, 119)], narrow) == [:in_band(0, 0, :too_long)]  // 60.5 s
+  expect check([heat(200, 241), heat(20)], narrow) == []  // 29.9 s, twice
+  expect check([heat(200, 239), heat(20, 248)], narrow) == [:in_band(1, 0, :too_long)]  // 31 + 30 s
+}
+
 test "a wait is a breach only in a band with a time limit" {
   expect check([heat(999, 100), wait(), heat(1000), wait()], peak) == [:in_band(3, 0, :open_wait)]
 }
@@ -60,14 +68,16 @@ test "temperatures between, above and below the bands are breaches" {
   ]
 }
 
-// The model's world is a few degrees around room temperature, so that edges often meet. Each of its
-// rates takes a whole number of minutes for a degree.
+// The model's world is a few degrees around room temperature, so that edges often meet. A degree
+// takes about a minute, and at most of these rates that isn't a whole number of seconds, so
+// rounding often decides whether a limit of a few minutes is passed.
 type Near = Int where 17 <= it <= 24
-type Pace = Int where 1 <= it <= 4
-type Short = Int where 0 <= it <= 200
+type Width = Int where 1 <= it <= 4
+type Pace = Int where 58 <= it <= 62
+type Short = Int where 0 <= it <= 6
 type Move = ramp(Near, Pace) | stay(Short) | switch_to(Gas) | pause
 type Moves = List<Move> where it.size <= 8
-data Rule { from: Near, width: Pace, heating: Pace?, cooling: Pace?, minutes: Short?, gas: Gas? }
+data Rule { from: Near, width: Width, heating: Pace?, cooling: Pace?, minutes: Short?, gas: Gas? }
 
 // Walks the firing a degree at a time, and notes what's wrong at each. It doubles temperatures, so
 // that an odd one stands for those between two whole degrees.
@@ -81,6 +91,8 @@ fn model(moves: Moves, rules: [Rule]) -> Set<Text> {
       if point % 2 == 1 { visited.push(point) }
     }
 
+    spent_earlier = copy spent
+    var degrees = List.filled(rules.size, 0)
     for point in visited {
       var is_covered = false
       for index, rule in rules {
@@ -90,16 +102,20 @@ fn model(moves: Moves, rules: [Rule]) -> Set<Text> {
         if (point == low or point == high) and move is :ramp(_, _) | :switch_to(_) { continue }
 
         before = spent[index]
-        if move is :stay(minutes) { spent[index] += minutes }
+        if move is :stay(minutes) { spent[index] += minutes * 60 }
         if move is :ramp(_, pace) and target != now {
-          spent[index] += 60 / pace
+          degrees[index] += 1
+          while (spent[index] - spent_earlier[index]) * pace < degrees[index] * 3600 {
+            spent[index] += 1
+          }
+
           allowed = if target > now { rule.heating } else { rule.cooling }
           if allowed is some(most) and pace > most { noted.add("{at} {index} too_fast") }
         }
 
         if rule.gas is some(only) and only != atmosphere { noted.add("{at} {index} wrong_gas") }
         if rule.minutes is some(most) {
-          if before <= most < spent[index] { noted.add("{at} {index} too_long") }
+          if before <= most * 60 < spent[index] { noted.add("{at} {index} too_long") }
           if move is :pause { noted.add("{at} {index} open_wait") }
         }
       }
