@@ -53,6 +53,8 @@ spec fn degrees_in(stage: Stage, band: Band) -> Int {
 
 // The seconds that count toward the band's time limit. A ramp's are rounded up.
 spec fn time_in(stage: Stage, band: Band) -> Int {
+  claim result >= 0
+
   match stage.step.action {
     :ramp(rate) => (degrees_in(stage, band) * 3600 + rate - 1) / rate
     :hold(minutes) => if stays_in(stage, band) { minutes * 60 } else { 0 }
@@ -64,60 +66,69 @@ spec fn overruns(stages: [Stage], band: Band) -> Bool {
   band.max_minutes is some(limit) and stages.sum(stage => time_in(stage, band)) > limit * 60
 }
 
+// Whether the stage at this position breaks one of the band's limits in this way.
+spec fn has_fault(stages: [Stage], at: Int, band: Band, fault: Fault) -> Bool {
+  stage = stages.get(at) else return false
+  match fault {
+    :too_fast => any degree: Int { rushes_through(stage, band, degree) }
+    :wrong_gas =>
+      enters(stage, band) and band.gases is some(allowed) and not allowed.has(stage.step.gas)
+    :too_long => overruns(stages[..at + 1], band) and not overruns(stages[..at], band)
+    :open_wait =>
+      stage.step.action is :wait(_) and stays_in(stage, band) and band.max_minutes is not none
+  }
+}
+
+spec fn stays_covered(stage: Stage, bands: [Band]) -> Bool {
+  every halves: Int {
+    if reaches(stage, halves) { is_covered(bands, halves) }
+  }
+}
+
+// Whether the stage is slow enough for the band, in a gas that it allows, and of a fixed length if
+// the band's time is limited.
+spec fn suits(stage: Stage, band: Band) -> Bool {
+  (every degree: Int { not rushes_through(stage, band, degree) })
+    and (if enters(stage, band) and band.gases is some(allowed) { allowed.has(stage.step.gas) })
+    and (if stage.step.action is :wait(_) and stays_in(stage, band) { band.max_minutes is none })
+}
+
+// What it means for a firing to be within limits.
+pub spec fn keeps_limits(stages: [Stage], bands: [Band]) -> Bool {
+  (every stage in stages {
+    stays_covered(stage, bands) and every band in bands { suits(stage, band) }
+  }) and every band in bands { not overruns(stages, band) }
+}
+
 // Returns every breach, in the order of the stages.
 pub fn find(stages: [Stage], bands: [Band]) -> List<Breach> {
-  // A ramp is reported for a band exactly when it's too fast for some degree of that band.
-  claim every at, stage in stages {
+  // A stage is reported for a band exactly when it breaks that band's limit.
+  claim every at in 0..stages.size {
     every index, band in bands {
-      result.has(:in_band(at, index, :too_fast))
-        == any degree: Int { rushes_through(stage, band, degree) }
-    }
-  }
-
-  // A firing with no breaches never reaches a temperature that the limits say nothing about.
-  claim if result.is_empty() {
-    every stage in stages {
-      every halves: Int {
-        if reaches(stage, halves) { is_covered(bands, halves) }
+      every fault: Fault {
+        result.has(:in_band(at, index, fault)) == has_fault(stages, at, band, fault)
       }
     }
   }
 
-  // Nor is it ever in a band in a gas that the band doesn't allow.
-  claim if result.is_empty() {
-    every stage in stages {
-      every band in bands {
-        if enters(stage, band) and band.gases is some(allowed) { allowed.has(stage.step.gas) }
-      }
-    }
-  }
-
-  // Nor does it pass a band's time limit, or wait where it might.
-  claim if result.is_empty() {
-    every band in bands {
-      if band.max_minutes is not none {
-        not overruns(stages, band) and every stage in stages {
-          not (stage.step.action is :wait(_) and stays_in(stage, band))
-        }
-      }
-    }
-  }
+  // A firing has no breaches exactly when it's within limits.
+  claim result.is_empty() == keeps_limits(stages, bands)
 
   overstays = bands.map(band => overstay(stages, band))
   var found = List<Breach>()
   for at, stage in stages {
-    invariant every position, each in stages {
+    invariant every position in 0..stages.size {
       every index, band in bands {
-        found.has(:in_band(position, index, :too_fast))
-          == (position < at and is_too_fast(each, band))
+        every fault: Fault {
+          found.has(:in_band(position, index, fault))
+            == (position < at
+              and is_flagged(position, stages[position], band, overstays[index], fault))
+        }
       }
     }
 
-    invariant if found.is_empty() {
-      every overstay_at in overstays {
-        if overstay_at is some(late) { late >= at }
-      }
-    }
+    invariant found.is_empty()
+      == every position in 0..at { is_clear(position, stages[position], bands, overstays) }
 
     found.append(stage_breaches(at, stage, bands, overstays))
   }
@@ -125,36 +136,54 @@ pub fn find(stages: [Stage], bands: [Band]) -> List<Breach> {
   found
 }
 
+// Whether the code's test for this fault holds. `late` is the stage during which the band's time
+// runs out.
+spec fn is_flagged(at: Int, stage: Stage, band: Band, late: Size?, fault: Fault) -> Bool {
+  match fault {
+    :too_fast => is_too_fast(stage, band)
+    :wrong_gas => has_wrong_gas(stage, band)
+    :too_long => late is some(position) and position == at
+    :open_wait => is_open_wait(stage, band)
+  }
+}
+
+spec fn is_clear(at: Int, stage: Stage, bands: [Band], overstays: [Size?]) -> Bool {
+  stays_covered(stage, bands)
+    and (every band in bands { suits(stage, band) })
+    and every late in overstays {
+      if late is some(position) { position != at }
+    }
+}
+
 // `overstays` has, for each band, the stage during which its time runs out.
 fn stage_breaches(at: Size, stage: Stage, bands: [Band], overstays: [Size?]) -> List<Breach> {
   require overstays.size == bands.size
   claim every position: Size {
     every index, band in bands {
-      result.has(:in_band(position, index, :too_fast))
-        == (position == at and is_too_fast(stage, band))
+      every fault: Fault {
+        result.has(:in_band(position, index, fault))
+          == (position == at and is_flagged(at, stage, band, overstays[index], fault))
+      }
     }
   }
 
-  claim if result.is_empty() {
-    every index, band in bands {
-      not has_wrong_gas(stage, band) and not is_open_wait(stage, band) and overstays[index] != at
-    }
-  }
-
-  claim if result.is_empty() {
-    every halves: Int {
-      if reaches(stage, halves) { is_covered(bands, halves) }
-    }
-  }
+  claim result.is_empty() == is_clear(at, stage, bands, overstays)
 
   var found = List<Breach>()
   for index, band in bands {
     invariant every position: Size {
       every other, each in bands {
-        found.has(:in_band(position, other, :too_fast))
-          == (position == at and other < index and is_too_fast(stage, each))
+        every fault: Fault {
+          found.has(:in_band(position, other, fault))
+            == (position == at
+              and other < index
+              and is_flagged(at, stage, each, overstays[other], fault))
+        }
       }
     }
+
+    invariant found.is_empty()
+      == every other in 0..index { suits(stage, bands[other]) and overstays[other] != at }
 
     if is_too_fast(stage, band) { found.push(:in_band(at, index, :too_fast)) }
     if has_wrong_gas(stage, band) { found.push(:in_band(at, index, :wrong_gas)) }
@@ -236,28 +265,45 @@ proof fn degrees_overlap(stage: Stage, from: Int, to: Int) {
 // Returns the stage during which the band's time runs out, if it does.
 fn overstay(stages: [Stage], band: Band) -> Size? {
   claim if result is some(at) { at < stages.size }
-  claim if result is none { not overruns(stages, band) }
+  claim every count in 0..=stages.size {
+    overruns(stages[..count], band) == (result is some(at) and at < count)
+  }
+
+  claim (result is not none) == overruns(stages, band)
 
   var seconds_left = i128(try band.max_minutes) * 60
   for at, stage in stages {
+    invariant band.max_minutes is some(limit)
+      and seconds_left == limit * 60 - stages[..at].sum(each => time_in(each, band))
+    invariant every count in 0..=at { not overruns(stages[..count], band) }
+
     seconds_left -= seconds_in(stage, band)
-    if seconds_left < 0 { return at }
+    if seconds_left < 0 {
+      prove overruns(stages[..at + 1], band)
+      prove every count in at + 1..=stages.size { overruns(stages[..count], band) } by {
+        stays_overrun(stages, band, at + 1, count)
+      }
+
+      return at
+    }
   }
 
   none
 }
 
+proof fn stays_overrun(stages: [Stage], band: Band, early: Int, late: Int) {
+  require 0 <= early <= late <= stages.size and overruns(stages[..early], band)
+  claim overruns(stages[..late], band)
+}
+
 // Returns the stage's temperatures that are in no band, from the lowest up.
 fn uncovered_spans(stage: Stage, bands: [Band]) -> List<Span> {
-  claim if result.is_empty() {
-    every halves: Int {
-      if reaches(stage, halves) { is_covered(bands, halves) }
-    }
-  }
+  claim result.is_empty() == stays_covered(stage, bands)
 
   var spans = List<Span>(), from = stage.lowest()
   highest = stage.highest()
   if from == highest and not bands.any(band => band.from <= from <= band.to) {
+    prove reaches(stage, 2 * from) and not is_covered(bands, 2 * from)
     spans.push(Span { from, to: from })
   }
 
@@ -267,6 +313,9 @@ fn uncovered_spans(stage: Stage, bands: [Band]) -> List<Span> {
         if 2 * stage.lowest() <= halves <= 2 * from { is_covered(bands, halves) }
       }
     }
+
+    invariant from >= stage.lowest()
+    invariant if not spans.is_empty() { not stays_covered(stage, bands) }
 
     if bands.first_where(band => band.from <= from < band.to) is some(covering) {
       from = covering.to
@@ -278,6 +327,7 @@ fn uncovered_spans(stage: Stage, bands: [Band]) -> List<Span> {
       if from < band.from < to { to = band.from }
     }
 
+    prove reaches(stage, 2 * from + 1) and not is_covered(bands, 2 * from + 1)
     spans.push(Span { from, to })
     from = to
   }
