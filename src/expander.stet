@@ -1,6 +1,8 @@
 // Turns stored programs into the steps of one firing. It follows the links, then unfolds the
 // repeats, and only then fills in the settings, since a segment can inherit a different one on each
 // pass.
+part expander_rules
+
 import ./programs { Celsius, Gas, Instruction, Minutes, ProgramNumber, Rate, Segment, ValidProgram }
 import ./steps { Action, Place, Step, StepLimit, room_temperature }
 
@@ -27,24 +29,23 @@ Refusal is Shown {
   }
 }
 
-// Whether a firing that starts at this program reaches an end, by at most this many links.
-spec fn ends(programs: [ValidProgram], number: Int, links: Int) -> Bool {
-  if links < 0 { return false }
-  program = programs.first_where(each => each.number == number) else return false
-  match program.segments.first_where(segment => segment is :link(_) | :repeat_forever(_)) {
-    none => true
-    some(:link(to)) => ends(programs, to, links - 1)
-    some(_) => false
-  }
-}
-
 pub fn expand(programs: [ValidProgram], first: ProgramNumber, limit: StepLimit) -> List<Step> {
   claim terminates
   claim if succeeds { ends(programs, first, 255) }
   claim if succeeds { result.size <= limit }
 
+  // The steps come from the segments that run, in the order that they run.
+  claim if succeeds {
+    result.map(step => step.place) == runs_from(programs, first, 255).map(placed => placed.place)
+  }
+
   var unfolded = List<Placed>()
-  for program in follow_links(programs, first) { unfold(program, limit, edit unfolded) }
+  route = follow_links(programs, first)
+  for at, program in route {
+    invariant unfolded == route[..at].flat_map(each => runs_in(each))
+
+    unfold(program, limit, edit unfolded)
+  }
 
   var settings = Settings {}, steps = List<Step>()
   for placed in unfolded { steps.push(settings.run(placed)) }
@@ -59,6 +60,9 @@ fn is_final(segment: Segment) -> Bool { segment is :link(_) | :repeat_forever(_)
 // reached twice would be reached forever.
 fn follow_links(programs: [ValidProgram], first: ProgramNumber) -> List<ValidProgram> {
   claim if succeeds { ends(programs, first, 255) }
+  claim if succeeds {
+    result.flat_map(each => runs_in(each)) == runs_from(programs, first, 255)
+  }
 
   var current =
     programs.first_where(program => program.number == first) else fail Refusal.no_program(first)
@@ -68,6 +72,9 @@ fn follow_links(programs: [ValidProgram], first: ProgramNumber) -> List<ValidPro
     invariant programs.first_where(program => program.number == current.number) == some(current)
     invariant route.size == has_run.count(ran => ran)
     invariant ends(programs, first, 255) == ends(programs, current.number, 255 - route.size)
+    invariant runs_from(programs, first, 255)
+      == route.flat_map(each => runs_in(each))
+        + runs_from(programs, current.number, 255 - route.size)
     decreases has_run.count(ran => not ran)
 
     has_run[current.number] = true
@@ -89,9 +96,23 @@ data Placed { place: Place, instruction: Instruction }
 fn unfold(program: ValidProgram, limit: StepLimit, edit unfolded: List<Placed>) {
   require unfolded.size <= limit
   claim unfolded.size <= limit
+  claim succeeds == (old unfolded.size + runs_in(program).size <= limit)
+  claim if succeeds { unfolded == old unfolded + runs_in(program) }
 
   var starts = List<Size>()
   for at, segment in program.segments {
+    invariant starts.size == at
+    invariant every earlier in 0..at { not is_final(program.segments[earlier]) }
+    invariant unfolded == old unfolded + runs_between(program, 0, at)
+    invariant every earlier, start in starts {
+      start == old unfolded.size + runs_between(program, 0, earlier).size
+    }
+
+    proof runs_join(
+      program,
+      at + 1,
+      program.segments.find_where(is_final) else program.segments.size,
+    )
     place = Place { program: program.number, segment: at + 1 }
     starts.push(unfolded.size)
     match segment {
@@ -101,10 +122,12 @@ fn unfold(program: ValidProgram, limit: StepLimit, edit unfolded: List<Placed>) 
       }
       :repeat(first, times) => {
         pass = copy unfolded[starts[first - 1]..]
+        prove pass == runs_between(program, first - 1, at) by { runs_join(program, first - 1, at) }
         if pass.size > (limit - unfolded.size) / times { fail Refusal.too_long(place, limit) }
-        spec before = unfolded.size
+        spec before = unfolded
         for copies in 0..times {
-          invariant unfolded.size == before + pass.size * copies
+          invariant unfolded.size == before.size + pass.size * copies
+          invariant unfolded == before + pass.repeat(copies)
 
           unfolded.extend(pass)
         }
@@ -112,6 +135,17 @@ fn unfold(program: ValidProgram, limit: StepLimit, edit unfolded: List<Placed>) 
       :link(_) | :repeat_forever(_) => return
     }
   }
+}
+
+proof fn runs_join(program: ValidProgram, middle: Int, to: Int) {
+  claim if 0 <= middle <= to <= program.segments.size {
+    runs_between(program, 0, to)
+      == runs_between(program, 0, middle) + runs_between(program, middle, to)
+  }
+
+  decreases to
+
+  if 0 <= middle < to { runs_join(program, middle, to - 1) }
 }
 
 // What each step inherits from those before it.
