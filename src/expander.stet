@@ -1,7 +1,7 @@
 // Turns stored programs into the steps of one firing. It follows the links, then unfolds the
 // repeats, and only then fills in the settings, since a segment can inherit a different one on each
 // pass.
-part expander_rules
+part expander_lemmas, expander_rules
 
 import ./programs { Celsius, Gas, Instruction, Minutes, ProgramNumber, Rate, Segment, ValidProgram }
 import ./steps { Action, Place, Step, StepLimit, room_temperature }
@@ -34,9 +34,18 @@ pub fn expand(programs: [ValidProgram], first: ProgramNumber, limit: StepLimit) 
   claim if succeeds { ends(programs, first, 255) }
   claim if succeeds { result.size <= limit }
 
-  // The steps come from the segments that run, in the order that they run.
+  // The steps are those of the segments that run, in order, with the settings that they inherit.
+  claim if succeeds { are_steps_of(programs, first, result) }
+
+  // A firing that can run is never refused.
+  claim succeeds == can_run(programs, first, limit)
+
+  // The temperature never changes without a ramp, whose rate can be checked.
   claim if succeeds {
-    result.map(step => step.place) == runs_from(programs, first, 255).map(placed => placed.place)
+    every at, step in result {
+      step.action is :ramp(_)
+        or step.temperature == if at == 0 { 20 } else { result[at - 1].temperature }
+    }
   }
 
   var unfolded = List<Placed>()
@@ -44,11 +53,28 @@ pub fn expand(programs: [ValidProgram], first: ProgramNumber, limit: StepLimit) 
   for at, program in route {
     invariant unfolded == route[..at].flat_map(each => runs_in(each))
 
+    prove route == route[..at + 1] + route[at + 1..]
+    proof flat_map_join(route[..at + 1], route[at + 1..], each => runs_in(each))
     unfold(program, limit, edit unfolded)
   }
 
   var settings = Settings {}, steps = List<Step>()
-  for placed in unfolded { steps.push(settings.run(placed)) }
+  for at, placed in unfolded {
+    invariant steps.size == at
+    invariant settings.are_after(unfolded[..at])
+    invariant every done, step in steps { last_step(unfolded[..done + 1]) == some(step) }
+    invariant settings.temperature == if at == 0 { 20 } else { steps[at - 1].temperature }
+    invariant every done, step in steps {
+      step.action is :ramp(_)
+        or step.temperature == if done == 0 { 20 } else { steps[done - 1].temperature }
+    }
+
+    prove unfolded[..at + 1][..at] == unfolded[..at]
+    prove (last_step(unfolded[..at + 1]) is none)
+      == (placed.instruction is :heat(_, none) and settings.rate is none
+        or placed.instruction is :hold(none) and settings.hold_time is none)
+    steps.push(settings.run(placed))
+  }
 
   steps
 }
@@ -59,7 +85,13 @@ fn is_final(segment: Segment) -> Bool { segment is :link(_) | :repeat_forever(_)
 // Returns the programs that run, in order. Nothing in a program is conditional, so one that's
 // reached twice would be reached forever.
 fn follow_links(programs: [ValidProgram], first: ProgramNumber) -> List<ValidProgram> {
-  claim if succeeds { ends(programs, first, 255) }
+  claim succeeds == ends(programs, first, 255)
+
+  // 255 is no limit: links that are refused don't end, however far they're followed.
+  claim if fails {
+    every links: Int { not ends(programs, first, links) }
+  }
+
   claim if succeeds {
     result.flat_map(each => runs_in(each)) == runs_from(programs, first, 255)
   }
@@ -75,6 +107,11 @@ fn follow_links(programs: [ValidProgram], first: ProgramNumber) -> List<ValidPro
     invariant runs_from(programs, first, 255)
       == route.flat_map(each => runs_in(each))
         + runs_from(programs, current.number, 255 - route.size)
+    invariant has_run[first] or current.number == first
+    invariant every number in 0..256 {
+      if has_run[number] { leads_to(programs, number, current.number) }
+    }
+
     decreases has_run.count(ran => not ran)
 
     has_run[current.number] = true
@@ -82,6 +119,19 @@ fn follow_links(programs: [ValidProgram], first: ProgramNumber) -> List<ValidPro
     at = current.segments.find_where(is_final) else return route
     place = Place { program: current.number, segment: at + 1 }
     :link(to) = current.segments[at] else fail Refusal.endless_repeat(place)
+    proof link_leads(programs, current, to)
+    prove every number in 0..256 {
+      if has_run[number] { leads_to(programs, number, to) }
+    } by {
+      leads_on(programs, number, current.number, to)
+    }
+
+    prove every links: Int {
+      if has_run[to] { not ends(programs, to, links) }
+    } by {
+      circle_never_ends(programs, to, links)
+    }
+
     if has_run[to] { fail Refusal.endless_link(place, to) }
     current =
       programs.first_where(program => program.number == to) else fail Refusal.broken_link(place, to)
@@ -137,23 +187,19 @@ fn unfold(program: ValidProgram, limit: StepLimit, edit unfolded: List<Placed>) 
   }
 }
 
-proof fn runs_join(program: ValidProgram, middle: Int, to: Int) {
-  claim if 0 <= middle <= to <= program.segments.size {
-    runs_between(program, 0, to)
-      == runs_between(program, 0, middle) + runs_between(program, middle, to)
-  }
-
-  decreases to
-
-  if 0 <= middle < to { runs_join(program, middle, to - 1) }
-}
-
 // What each step inherits from those before it.
 type Settings {
   temperature: Celsius = room_temperature,
   gas: Gas = :air,
   rate: Rate? = none,
   hold_time: Minutes? = none,
+}
+
+spec fn Settings.are_after(self, ran: [Placed]) -> Bool {
+  @temperature == temperature_after(ran)
+    and @gas == gas_after(ran)
+    and @rate == rate_after(ran)
+    and @hold_time == hold_time_after(ran)
 }
 
 fn Settings.run(edit self, placed: Placed) -> Step {

@@ -42,3 +42,51 @@ spec fn runs_from(programs: [ValidProgram], number: Int, links: Int) -> [Placed]
     else => runs_in(program)
   }
 }
+
+// The settings that are in force once these have run. Each is the last of its kind to be given.
+spec fn rate_after(ran: [Placed]) -> Rate? {
+  last = ran.last() else return none
+  if last.instruction is :heat(_, some(rate)) { rate } else { rate_after(ran[..ran.size - 1]) }
+}
+
+spec fn hold_time_after(ran: [Placed]) -> Minutes? {
+  last = ran.last() else return none
+  if last.instruction is :hold(some(time)) { time } else { hold_time_after(ran[..ran.size - 1]) }
+}
+
+spec fn temperature_after(ran: [Placed]) -> Celsius {
+  last = ran.last() else return 20
+  if last.instruction is :heat(to, _) { to } else { temperature_after(ran[..ran.size - 1]) }
+}
+
+spec fn gas_after(ran: [Placed]) -> Gas {
+  last = ran.last() else return :air
+  if last.instruction is :switch_gas(gas) { gas } else { gas_after(ran[..ran.size - 1]) }
+}
+
+// The step that the last of these makes, or none if it needs a setting that hasn't been given.
+spec fn last_step(ran: [Placed]) -> Step? {
+  last = try ran.last()
+  action: Action = match last.instruction {
+    :heat(_, _) => :ramp(try rate_after(ran))
+    :hold(_) => :hold(try hold_time_after(ran))
+    :switch_gas(_) => :switch_gas
+    :wait(event) => :wait(event)
+  }
+
+  Step { place: last.place, action, temperature: temperature_after(ran), gas: gas_after(ran) }
+}
+
+// Whether these are the steps of the firing that starts at this program.
+pub spec fn are_steps_of(programs: [ValidProgram], first: Int, steps: [Step]) -> Bool {
+  order = runs_from(programs, first, 255)
+  steps.size == order.size and every at, step in steps { last_step(order[..at + 1]) == some(step) }
+}
+
+// Whether the firing ends within this many steps, and has every setting that it needs.
+pub spec fn can_run(programs: [ValidProgram], first: Int, limit: Int) -> Bool {
+  order = runs_from(programs, first, 255)
+  ends(programs, first, 255)
+    and order.size <= limit
+    and every at in 0..order.size { last_step(order[..at + 1]) is not none }
+}
