@@ -29,6 +29,9 @@
   time. A wait stays at the temperature that it began at.
 - Damage anywhere in the file refuses every program in it. A loop, a broken link or an unset setting
   only refuses the firings that reach it. A program with no segments is a firing with no steps.
+- A firing with several faults is refused for one: damage, then an endless loop or a missing program,
+  then too many steps, then an unset setting. The old reader names the first that it meets, so two
+  refusals for different reasons aren't a mismatch.
 - A rate or a time that equals its limit is within it.
 - A step has a breach for each band that it breaks, on every pass of a repeat. A band's time limit is
   reported once, at the step that passes it.

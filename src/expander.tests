@@ -1,5 +1,6 @@
+import ./controller { Fault }
 import ./fixtures { gas, heat, hold, program, sealed, wait, writable }
-import ./old_reader { OldReader }
+import ./old_reader { OldReader, OldRefusal }
 import ./old_writer { OldWriter }
 import ./packed
 import ./programs { Program }
@@ -41,12 +42,61 @@ test "a firing can reach the limit on steps, but not pass it" {
   expect refusal(programs, 5) == "program 1, segment 3 takes the firing past 5 steps"
 }
 
-// Returns how many steps the readers agreed on, or none if they both refused.
-fn expect_agreement(file: [u8], first: ProgramNumber) -> Size? {
-  new_steps = some(expand(packed.unpack(file), first, 500)) catch _ { none }
-  old_steps = some(OldReader.expand(file, first, 500)) catch _ { none }
-  expect new_steps == old_steps
-  new_steps?.size
+fn kind_of(fault: Fault) -> OldRefusal {
+  match fault {
+    :refused(:no_program(_) | :broken_link(_, _)) => :no_program
+    :refused(:endless_link(_, _) | :endless_repeat(_)) => :endless
+    :refused(:no_rate(_) | :no_hold_time(_)) => :unset
+    :refused(:too_long(_, _)) | :too_long => :too_long
+  }
+}
+
+// The old reader names a firing's first fault, and the new one goes by this order (see NOTES.md).
+table rank(kind: OldRefusal) -> Int {
+  :damaged                => 0
+  :no_program or :endless => 1
+  :too_long               => 2
+  :unset                  => 3
+}
+
+fn fault_of(programs: [ValidProgram], first: ProgramNumber, limit: StepLimit) -> Fault? {
+  _ = expand(programs, first, limit) catch e {
+    return if e is :too_long(_, _) { Fault.too_long } else { Fault.refused(e) }
+  }
+
+  none
+}
+
+// Expects both readers to give the model's steps, or its reason for refusing them. Returns how many
+// steps there were, or none if they were refused.
+fn expect_agreement(file: [u8], first: ProgramNumber, limit: StepLimit = 500) -> Size? {
+  stored = packed.unpack(file) catch _ {
+    expect OldReader.expand(file, first, limit) fails OldRefusal.damaged
+    return none
+  }
+
+  walked = controller.walk(stored.map(each => program(each.number, each.segments)), first, limit)
+  if walked.faults.first() is some(first_fault) {
+    expect fault_of(stored, first, limit) == walked.faults.min_by(fault => rank(kind_of(fault)))
+    expect old_refusal(file, first, limit) == kind_of(first_fault)
+    return none
+  }
+
+  expect expand(stored, first, limit) == walked.steps
+  expect OldReader.expand(file, first, limit) == walked.steps
+  walked.steps.size
+}
+
+fn old_refusal(file: [u8], first: ProgramNumber, limit: StepLimit) -> OldRefusal? {
+  _ = OldReader.expand(file, first, limit) catch e { return e }
+  none
+}
+
+test "each reader names one of a firing's several faults" {
+  body = [hold(), :repeat(1, 9)]
+  expect refusal([program(1, body + [:link(1)])], 5).starts_with("endless loop")
+  expect refusal([program(1, body)], 5).ends_with("past 5 steps")
+  expect old_refusal(OldWriter.pack([program(1, body + [:link(1)])]), 1, 5) == :unset
 }
 
 type Few = Int where 1 <= it <= 3
@@ -75,6 +125,33 @@ test "the readers agree on linked programs with repeats" (first: Body, second: B
     program(2, segments_of(first) + [:link(3)]),
   ])
   _ = expect_agreement(file, each(1, 2, 3))
+}
+
+type Exit = end | link(Few) | link_to_nowhere | repeat_forever
+data Draft { body: Body, exit: Exit, after_exit: Instruction }
+type SmallLimit = Int where 0 <= it <= 60
+
+fn program_of(number: ProgramNumber, draft: Draft) -> Program {
+  exit: List<Segment> = match draft.exit {
+    :end => []
+    :link(to) => [:link(to)]
+    :link_to_nowhere => [:link(9)]
+    :repeat_forever => [:repeat_forever(1)]
+  }
+
+  program(number, writable(segments_of(draft.body) + exit + [:run(draft.after_exit)]))
+}
+
+test "the readers agree however programs link" (a: Draft, b: Draft, c: Draft, limit: SmallLimit) {
+  primer = program(4, [heat(50, 7), hold(3), :link(1)])
+  file = OldWriter.pack([program_of(2, b), primer, program_of(1, a), program_of(3, c)])
+  for first in 1..=5 { _ = expect_agreement(file, first, limit) }
+}
+
+test "the readers agree on the longest chain of links, and the longest circle" {
+  chain = List.filled_by(254, at => program(at + 1, [wait(), :link(at + 2)]))
+  expect expect_agreement(OldWriter.pack(chain + [program(255, [wait()])]), 1) == 255
+  expect expect_agreement(OldWriter.pack(chain + [program(255, [:link(1)])]), 1) is none
 }
 
 test "the readers agree on any segments" (first: List<Segment>, second: List<Segment>) {
