@@ -36,4 +36,5 @@
 - A step has a breach for each band that it breaks, on every pass of a repeat. A band's time limit is
   reported once, at the step that passes it.
 - A mistake in any row of the limits, or a column that's missing or unknown, refuses the whole file.
-  Case is ignored in the names of materials and gases.
+- Case is ignored in the names of materials and gases. In a material's, so are invisible characters
+  and the kind or amount of space between words. Any other spelling is another material.

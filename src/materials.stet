@@ -38,10 +38,9 @@ BadLimits is Shown {
   fn text(self) -> Text { @message }
 }
 
-// Returns one material's bands, once every row of the file has been checked. Case is ignored in
-// its name, so that a row typed as "Alumina" isn't left out of "alumina".
+// Returns one material's bands, once every row of the file has been checked.
 pub fn read(text: Str, name: Str) -> Material {
-  bands = read_bands(text, unicode.name_key(name)) catch e {
+  bands = read_bands(text, key_of(name)) catch e {
     fail match e {
       BadLimits(bad) => bad
       csv.ParseError(unparsed) => BadLimits { message: "{unparsed}" }
@@ -56,6 +55,21 @@ pub fn read(text: Str, name: Str) -> Material {
   Material { name, bands }
 }
 
+// A row whose name doesn't match is silently another material's. So case is ignored, and so are
+// invisible characters and the kind of space between words, which a spreadsheet doesn't show.
+fn key_of(name: Str) -> Text {
+  var visible = ""
+  for char in name.chars {
+    if char.is_space() {
+      visible.push(' ')
+    } else if not unicode.is_default_ignorable(char) and not char.is_unsafe_to_print() {
+      visible.push_char(char)
+    }
+  }
+
+  unicode.name_key(visible.words().list().join(" "))
+}
+
 fn read_bands(text: Str, key: Str) -> List<Band> {
   var rows = csv.named_reader(text, ','), bands = List<Band>()
   rows.rename_columns(column => column.trim())
@@ -64,7 +78,7 @@ fn read_bands(text: Str, key: Str) -> List<Band> {
     if rows.row.all(cell => cell.is_blank()) { continue }
     row = rows.decode<Row>(csv.RecordOptions { trim_cells: true })
     band = row.to_band() catch e { fail BadLimits { message: "line {rows.line}: {e}" } }
-    if unicode.name_key(row.material) == key { bands.push(band) }
+    if key_of(row.material) == key { bands.push(band) }
   }
 
   bands
@@ -83,7 +97,7 @@ fn check_columns(names: [Text]) {
 }
 
 fn Row.to_band(self) -> Band {
-  if @material.is_empty() or @band.is_empty() {
+  if key_of(@material).is_empty() or @band.is_empty() {
     fail BadLimits { message: "the material and the band both need a name" }
   }
 

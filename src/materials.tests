@@ -26,6 +26,21 @@ test "a spreadsheet's byte-order mark and line endings are accepted" {
     == "low, slow"
 }
 
+// Joining two exported files leaves a byte-order mark on a row, and pasted names have the others.
+test "a character that can't be seen doesn't hide a row from its material" {
+  name =
+    each("\u{feff}clay", "clay\u{200b}", "cl\u{ad}ay", "\u{200e} clay", "clay\u{a0}", "clay\x01")
+  expect read("{header}\nclay,a,0,9,,,,\n{name},b,0,9,1,,,", "clay").bands.size == 2
+}
+
+test "nor does the kind of space between a name's words" {
+  name = each("red  clay", "red\u{a0}clay", "red\tclay", "\"red\nclay\"")
+  expect read(
+    "{header}\nred clay,a,0,9,,,,\n{name},b,0,9,1,,,\nredclay,c,0,9,,,,",
+    "red clay",
+  ).bands.map(band => band.name) == ["a", "b"]
+}
+
 fn complaint(text: Str) -> Text {
   _ = read(text, "clay") catch e { return "{e}" }
   "none"
@@ -33,7 +48,7 @@ fn complaint(text: Str) -> Text {
 
 test "a mistake in any material's row is refused" {
   expect complaint("{header}\nglass,a,9,{each(8, 9)},,,,") == "line 2: from_c has to be below to_c"
-  expect complaint("{header}\n{each(",a", "glass,")},0,9,,,,")
+  expect complaint("{header}\n{each(",a", "glass,", "\u{a0},a", "\u{200b},a")},0,9,,,,")
     == "line 2: the material and the band both need a name"
   expect complaint("{header}\nglass,a,0,9,,,,air steam")
     == "line 2: \"steam\" isn't one of air, nitrogen, argon, oxygen, hydrogen"
