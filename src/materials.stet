@@ -38,9 +38,35 @@ BadLimits is Shown {
   fn text(self) -> Text { @message }
 }
 
+// Whether the band has all that the row says, and nothing more.
+spec fn is_band_of(row: Row, band: Band) -> Bool {
+  band.name == row.band
+    and band.from == row.from_c
+    and band.to == row.to_c
+    and band.max_heating == row.max_heating_c_per_h
+    and band.max_cooling == row.max_cooling_c_per_h
+    and band.max_minutes == row.max_minutes
+    and if row.gases is some(names) {
+      band.gases is some(gases) and are_named(gases, names.words().list())
+    } else {
+      band.gases is none
+    }
+}
+
+spec fn are_named(gases: [Gas], names: [Str]) -> Bool {
+  every gas: Gas {
+    gases.has(gas) == any name in names { name.lower_ascii() == gas.name }
+  }
+}
+
 // Returns one material's bands, once every row of the file has been checked.
 pub fn read(text: Str, name: Str) -> Material {
-  bands = read_bands(text, key_of(name)) catch e {
+  // Each of the material's rows is one of its bands, in order and with all of its limits.
+  claim if succeeds {
+    read_rows(text) returns rows and are_bands_of(rows, key_of(name), result.bands)
+  }
+
+  rows = read_rows(text) catch e {
     fail match e {
       BadLimits(bad) => bad
       csv.ParseError(unparsed) => BadLimits { message: "{unparsed}" }
@@ -48,6 +74,7 @@ pub fn read(text: Str, name: Str) -> Material {
     }
   }
 
+  bands = bands_of(rows, key_of(name))
   if bands.is_empty() {
     fail BadLimits { message: "there are no limits for \"{name}\"" }
   }
@@ -70,15 +97,36 @@ fn key_of(name: Str) -> Text {
   unicode.name_key(visible.words().list().join(" "))
 }
 
-fn read_bands(text: Str, key: Str) -> List<Band> {
-  var rows = csv.named_reader(text, ','), bands = List<Band>()
-  rows.rename_columns(column => column.trim())
-  check_columns(rows.names)
-  while rows.next() {
-    if rows.row.all(cell => cell.is_blank()) { continue }
-    row = rows.decode<Row>(csv.RecordOptions { trim_cells: true })
-    band = row.to_band() catch e { fail BadLimits { message: "line {rows.line}: {e}" } }
-    if key_of(row.material) == key { bands.push(band) }
+// `key` is that of the row's material.
+data FiledRow { line: Size, key: Text, row: Row }
+
+fn read_rows(text: Str) -> List<FiledRow> {
+  var reader = csv.named_reader(text, ','), rows = List<FiledRow>()
+  reader.rename_columns(column => column.trim())
+  check_columns(reader.names)
+  while reader.next() {
+    if reader.row.all(cell => cell.is_blank()) { continue }
+    row = reader.decode<Row>(csv.RecordOptions { trim_cells: true })
+    rows.push(FiledRow { line: reader.line, key: key_of(row.material), row })
+  }
+
+  rows
+}
+
+spec fn are_bands_of(rows: [FiledRow], key: Str, bands: [Band]) -> Bool {
+  own = rows.filter(filed => filed.key == key)
+  bands.size == own.size and every at, band in bands { is_band_of(own[at].row, band) }
+}
+
+fn bands_of(rows: [FiledRow], key: Str) -> List<Band> {
+  claim if succeeds { are_bands_of(rows, key, result) }
+
+  var bands = List<Band>()
+  for at, filed in rows {
+    invariant are_bands_of(rows[..at], key, bands)
+
+    band = filed.row.to_band() catch e { fail BadLimits { message: "line {filed.line}: {e}" } }
+    if filed.key == key { bands.push(band) }
   }
 
   bands
@@ -97,6 +145,8 @@ fn check_columns(names: [Text]) {
 }
 
 fn Row.to_band(self) -> Band {
+  claim if succeeds { is_band_of(self, result) }
+
   if key_of(@material).is_empty() or @band.is_empty() {
     fail BadLimits { message: "the material and the band both need a name" }
   }
@@ -110,13 +160,17 @@ fn Row.to_band(self) -> Band {
     max_heating: @max_heating_c_per_h,
     max_cooling: @max_cooling_c_per_h,
     max_minutes: @max_minutes,
-    gases: if @gases is some(names) { read_gases(names) } else { none },
+    gases: if @gases is some(names) { read_gases(names.words().list()) } else { none },
   }
 }
 
-fn read_gases(names: Str) -> List<Gas> {
+fn read_gases(names: [Str]) -> List<Gas> {
+  claim if succeeds { are_named(result, names) }
+
   var gases = List<Gas>()
-  for name in names.words() {
+  for at, name in names {
+    invariant are_named(gases, names[..at])
+
     gas = Gas.from_name(name.lower_ascii())
       else fail BadLimits { message: "\"{name}\" isn't one of {gas_names(Gas.all)}" }
     gases.push_unique(gas)

@@ -67,3 +67,64 @@ test "a material with no rows is refused" {
   expect complaint("{header}\nglass,a,0,9,,,,") == "there are no limits for \"clay\""
   expect complaint("") == "the column \"material\" is missing"
 }
+
+type Maker = clay | glass
+type Low = Int where 0 <= it <= 60_000
+type Width = Int where 1 <= it <= 5535
+type Gases = List<Gas> where it.size <= 6
+type Column = Int where 0 <= it <= 7
+
+data Drawn {
+  maker: Maker,
+  is_in_capitals: Bool,
+  is_padded: Bool,
+  follows_blank_row: Bool,
+  from: Low,
+  width: Width,
+  heating: Limit?,
+  cooling: Limit?,
+  minutes: Limit?,
+  gases: Gases,
+}
+
+fn line_of(cells: [Text], first_column: Column) -> Text {
+  "{(cells[first_column..] + cells[..first_column]).join(",")}\n"
+}
+
+test "no row or limit is lost, wherever it stands" (drawn: List<Drawn>, first_column: Column) {
+  var text = line_of(header.split(',').map(name => "{name}"), first_column), expected = List<Band>()
+  for row in drawn {
+    to = row.from + row.width
+    limits = [row.heating, row.cooling, row.minutes].map(limit => limit.map(n => "{n}") else "")
+    var cells = ["{row.maker.name}", "1", "{row.from}", "{to}"] + limits
+    cells.push(row.gases.map(gas => gas.name).join(" "))
+    if row.is_in_capitals { cells = cells.map(cell => cell.upper_ascii()) }
+    if row.is_padded { cells = cells.map(cell => " {cell}\t") }
+    if row.follows_blank_row { text.add(",,,,,,,\n\n") }
+    text.add(line_of(cells, first_column))
+
+    if row.maker is :clay {
+      expected.push(Band {
+        name: "1",
+        from: row.from,
+        to,
+        max_heating: row.heating,
+        max_cooling: row.cooling,
+        max_minutes: row.minutes,
+        gases: if row.gases.is_empty() { none } else { some(Set.of(row.gases).keys()) },
+      })
+    }
+  }
+
+  if expected.is_empty() {
+    expect complaint(text) == "there are no limits for \"clay\""
+  } else {
+    expect read(text, "clay").bands == expected
+  }
+}
+
+test "the last row of a long file counts" {
+  rows = "clay,a,0,9,,,,\nglass,a,0,9,,,,\n".repeat(1000)
+  bands = read("{header}\n{rows}clay,last,0,9,0,,,", "clay").bands
+  expect bands.size == 1001 and bands[1000].max_heating == 0
+}
