@@ -39,6 +39,18 @@ pub fn read(file: [u8], first: ProgramNumber) -> Firing {
     }
   }
 
+  // They're also the steps that the file's programs stand for.
+  claim if succeeds {
+    packed.unpack(file) returns stored
+      and expander.are_steps_of(stored, first, result.steps)
+      and expander.can_run(stored, first, 1_000_000)
+  }
+
+  // A firing is only called refused if its file is damaged or it can't run.
+  claim if fails Refused and packed.unpack(file) returns stored {
+    not expander.can_run(stored, first, 1_000_000)
+  }
+
   firing = read_with_new_reader(file, first) catch e {
     _ = OldReader.expand(file, first, max_steps) catch _ { fail Refused { reason: "{e}" } }
     fail Mismatch.only_new_refuses("{e}")

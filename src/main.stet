@@ -37,6 +37,14 @@ table Outcome   | exit_code: u8 {
 type Failure { outcome: Outcome, message: Text }
 
 fn read_material(options: Options) -> Material {
+  claim if succeeds {
+    any io.read_text(path, _) returned text {
+      path == options.limits.path()
+        and materials.read(text, options.material) returns material
+        and material == result
+    }
+  }
+
   text = io.read_text(options.limits.path()) catch e {
     fail Failure { outcome: :bad_input, message: e.unquoted() }
   }
@@ -47,6 +55,14 @@ fn read_material(options: Options) -> Material {
 }
 
 fn read_firing(options: Options) -> Firing {
+  claim if succeeds {
+    any io.read(path, _) returned contents {
+      path == options.file.path() and any firings.read(given, number) returned firing {
+        given == contents and number == options.program and firing == result
+      }
+    }
+  }
+
   file = io.read(options.file.path()) catch e {
     fail Failure { outcome: :bad_input, message: e.unquoted() }
   }
@@ -65,7 +81,27 @@ fn read_firing(options: Options) -> Firing {
   }
 }
 
+// Whether the firing and the material that the options name have been read from their files, and
+// this is the truth about whether that firing is within that material's limits.
+spec fn is_verdict(options: Options, is_within_limits: Bool) -> Bool {
+  any read_material(for_material) returned material {
+    any read_firing(for_firing) returned firing {
+      identical(for_material, options)
+        and identical(for_firing, options)
+        and timeline.plan(firing.steps) returns _
+        and breaches.keeps_limits(timeline.plan(firing.steps).stages, material.bands)
+          == is_within_limits
+    }
+  }
+}
+
 fn run(options: Options) -> Outcome {
+  claim if succeeds {
+    result is :within_limits | :breached and is_verdict(options, result is :within_limits)
+  }
+
+  claim if fails Failure(failure) { failure.outcome.exit_code >= 2 }
+
   material = read_material(options)
   firing = read_firing(options)
   planned = timeline.plan(firing.steps)
@@ -80,6 +116,11 @@ fn run(options: Options) -> Outcome {
 }
 
 fn main() -> u8 {
+  // Once the options are accepted, 0 means that the firing is within limits, and 1 that it isn't.
+  claim if result <= 1 and cli.read<Options> never failed {
+    any cli.read<Options>(_, _, _, _, _) returned given { is_verdict(given, result == 0) }
+  }
+
   options = cli.read<Options>("furnace") catch e { return cli.report(e) }
   outcome = run(options) catch failure {
     return io.report(failure.outcome.exit_code, "furnace: {system.unquoted_line(failure.message)}")
