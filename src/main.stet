@@ -102,6 +102,14 @@ fn run(options: Options) -> Outcome {
 
   claim if fails Failure(failure) { failure.outcome.exit_code >= 2 }
 
+  // The report is on the firing and the material that were read, and no verdict comes without it.
+  claim before report.write(shown, _, limits, _, _) {
+    (last read_firing returned fired and fired == shown)
+      and (last read_material returned chosen and chosen == limits)
+  }
+
+  claim if succeeds { report.write returned _ }
+
   material = read_material(options)
   firing = read_firing(options)
   planned = timeline.plan(firing.steps)

@@ -3,7 +3,7 @@ import printf
 import ./breaches { Breach, Fault, Span }
 import ./firings { Firing }
 import ./materials { Band, Material }
-import ./timeline { Stage, Timeline, clock }
+import ./timeline { Elapsed, Stage, Timeline, clock }
 
 pub fn write<E>(
   firing: Firing,
@@ -12,19 +12,73 @@ pub fn write<E>(
   found: [Breach],
   print: fn(Str) fails E,
 ) {
-  print("Program {firing.number}: {firing.name}")
-  print("Expanded to {firing.steps.size.with_noun("step", "steps")}, the same as the old reader's.")
-  print("")
-  print(row("step", "segment", "start", "length", "from °C", "to °C", "gas", "action"))
-  for at, stage in planned.stages { print(stage_row(at, stage)) }
-  print("")
-  print(finish_line(planned))
-  print("")
+  proved require planned == timeline.plan(firing.steps)
+  proved require found == breaches.find(planned.stages, material.bands)
+  proved require found.is_empty() == breaches.keeps_limits(planned.stages, material.bands)
+
+  // Every stage and every breach gets a line, and each line is the one that belongs there.
+  claim if succeeds {
+    emit.calls.size == heading_lines + planned.stages.size + summary_lines + found.size
+  }
+
+  claim before emit(line, _) {
+    belongs_at(line, emit.calls.size - heading_lines, planned, material.bands)
+  }
+
+  steps = firing.steps.size.with_noun("step", "steps")
+  emit("Program {firing.number}: {firing.name}", print)
+  emit("Expanded to {steps}, the same as the old reader's.", print)
+  emit("", print)
+  emit(row("step", "segment", "start", "length", "from °C", "to °C", "gas", "action"), print)
+  for at, stage in planned.stages {
+    invariant emit.calls.size == heading_lines + at
+
+    emit(stage_row(at, stage), print)
+  }
+
+  emit("", print)
+  emit(finish_line(planned), print)
+  emit("", print)
+  emit(verdict_line(found, material), print)
+  for breach in found { emit(breach_line(breach, planned, material.bands), print) }
+}
+
+const heading_lines = 4
+const summary_lines = 4
+
+// Every line goes through here, since a claim can't name the calls of `print`.
+fn emit<E>(line: Str, print: fn(Str) fails E) { print(line) }
+
+// Whether the line tells the truth for its position, which counts from the first stage's row.
+spec fn belongs_at(line: Str, at: Int, planned: Timeline, bands: [Band]) -> Bool {
+  if 0 <= at < planned.stages.size { return is_row_of(line, at, planned.stages[at]) }
+  match at - planned.stages.size {
+    1 => is_finish_of(line, planned.finish)
+    3 => line.starts_with("No breaches") == breaches.keeps_limits(planned.stages, bands)
+    else => true
+  }
+}
+
+// Whether the line is this stage's row, with its start marked as a minimum exactly if it is one.
+spec fn is_row_of(line: Str, at: Size, stage: Stage) -> Bool {
+  line.starts_with("{at + 1}".pad_start(5) + " ") and line.has('>') == stage.start.is_minimum
+}
+
+spec fn is_finish_of(line: Str, finish: Elapsed) -> Bool {
+  time = clock(finish.seconds)
+  if finish.is_minimum {
+    line.starts_with("Finishes after {time} at the earliest")
+  } else {
+    line == "Finishes after {time}."
+  }
+}
+
+fn verdict_line(found: [Breach], material: Material) -> Text {
+  claim result.starts_with("No breaches") == found.is_empty()
 
   count = if found.is_empty() { "No breaches" } else { found.size.with_noun("breach", "breaches") }
   bands = material.bands.size.with_noun("band", "bands")
-  print("{count} of the limits for {printf.replace_control_chars(material.name)} ({bands}).")
-  for breach in found { print(breach_line(breach, planned, material.bands)) }
+  "{count} of the limits for {printf.replace_control_chars(material.name)} ({bands})."
 }
 
 fn row(
@@ -37,12 +91,24 @@ fn row(
   gas: Str,
   action: Str,
 ) -> Text {
+  claim result.has('>')
+    == (step.has('>')
+      or segment.has('>')
+      or start.has('>')
+      or length.has('>')
+      or from.has('>')
+      or to.has('>')
+      or gas.has('>')
+      or action.has('>'))
+
   times = "{start.pad_start(11)}  {length.pad_start(9)}"
   conditions = "{from.pad_start(7)}  {to.pad_start(5)}  {gas.pad_end(8)}"
   "{step.pad_start(5)}  {segment.pad_end(7)}  {times}  {conditions}  {action}"
 }
 
 fn stage_row(at: Size, stage: Stage) -> Text {
+  claim is_row_of(result, at, stage)
+
   step = stage.step
   row(
     "{at + 1}",
@@ -57,6 +123,8 @@ fn stage_row(at: Size, stage: Stage) -> Text {
 }
 
 fn finish_line(planned: Timeline) -> Text {
+  claim is_finish_of(result, planned.finish)
+
   time = clock(planned.finish.seconds)
   if not planned.finish.is_minimum { return "Finishes after {time}." }
   "Finishes after {time} at the earliest, since a wait has no fixed length."

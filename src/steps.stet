@@ -19,6 +19,8 @@ pub Place is Shown {
 pub type Action = ramp(Rate) | hold(Minutes) | switch_gas | wait(Event)
 
 pub fn Action.words(self) -> Text {
+  claim not result.has('>')  // In a timeline's row, that marks a minimum.
+
   match self {
     :ramp(rate) => "ramp at {rate} °C/h"
     :hold(minutes) => "hold for {minutes} min"

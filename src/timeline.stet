@@ -13,6 +13,8 @@ pub Elapsed is Shown {
 
 // As hours, minutes and seconds, such as 26:05:00.
 pub fn clock(seconds: Size) -> Text {
+  claim not result.has('>')
+
   "{seconds / 3600}:{(seconds / 60 % 60).zero_pad(2)}:{(seconds % 60).zero_pad(2)}"
 }
 
