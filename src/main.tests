@@ -3,6 +3,7 @@ import server/scenarios { CommandResult, run_command, start_command, write_file 
 import ./fixtures { gas, heat, hold, program, wait }
 import ./old_reader { OldReader }
 import ./old_writer { OldWriter }
+import ./small_world { Moves, Rule, segments_of }
 
 const limits = """
   material,band,from_c,to_c,max_heating_c_per_h,max_cooling_c_per_h,max_minutes,gases
@@ -128,5 +129,114 @@ test "a reader that goes away ends the tool with 141" with scenarios {
     process = start_command("kiln.fp 1 --limits limits.csv --material clay")
     process.close_output()
     expect process.wait_for_exit(1m) == 141
+  })
+}
+
+fn model_clock(seconds: Int) -> Text {
+  hours = seconds / 3600
+  minutes = (seconds - hours * 3600) / 60
+  "{hours}:{minutes.zero_pad(2)}:{(seconds - hours * 3600 - minutes * 60).zero_pad(2)}"
+}
+
+// The timeline's rows and its finish, with one space between words.
+fn model_timeline(moves: Moves) -> List<Text> {
+  var lines = List<Text>(), now = 0, has_waited = false, temperature = 20, atmosphere = "air"
+  for at, move in moves {
+    from = temperature
+    var seconds = 0
+    action = match move {
+      :ramp(target, pace) => {
+        temperature = target
+        while seconds * pace < (target - from).abs() * 3600 { seconds += 1 }
+        "ramp at {pace} °C/h"
+      }
+      :stay(minutes) => {
+        seconds = minutes * 60
+        "hold for {minutes} min"
+      }
+      :switch_to(chosen) => {
+        atmosphere = chosen.name
+        "switch gas"
+      }
+      :pause => "wait for the operator"
+    }
+
+    start = if has_waited { ">={model_clock(now)}" } else { model_clock(now) }
+    length = if move is :pause { "open" } else { model_clock(seconds) }
+    lines.push("{at + 1} 1/{at + 1} {start} {length} {from} {temperature} {atmosphere} {action}")
+    now += seconds
+    if move is :pause { has_waited = true }
+  }
+
+  caveat = if has_waited { " at the earliest, since a wait has no fixed length" } else { "" }
+  lines + ["", "Finishes after {model_clock(now)}{caveat}.", ""]
+}
+
+// Each of clay's rows is named by its position, and follows one of glass's that nothing could keep.
+fn limits_of(rules: [Rule]) -> Text {
+  var text = "{limits.lines()[0]}\n"
+  for index, rule in rules {
+    rates = [rule.heating, rule.cooling].map(rate => rate.map(n => "{n}") else "").join(",")
+    minutes = rule.minutes.map(n => "{n}") else ""
+    gases = rule.gas.map(only => "{only.name}") else ""
+    text.add("glass,all,0,99,0,0,0,hydrogen\n")
+    text.add("clay,<{index}>,{rule.from},{rule.from + rule.width},{rates},{minutes},{gases}\n")
+  }
+
+  text
+}
+
+// Reads a printed breach back, into the notes that small_world.model makes.
+fn notes_of(line: Str) -> List<Text> {
+  words = line.words().list()
+  at = number_at(words, 1) - 1
+  if words[6] == "no" {
+    from = number_at(words, 9)
+    if words[10] != "to" { return ["{at} uncovered {from * 2}"] }
+    return List.filled_by(number_at(words, 11) - from, n => "{at} uncovered {(from + n) * 2 + 1}")
+  }
+
+  fault = match words[6] {
+    "heats" | "cools" => "too_fast"
+    "uses" => "wrong_gas"
+    "passes" => "too_long"
+    "waits" => "open_wait"
+    else => panic("no breach is worded like that")
+  }
+
+  band = words.first_where(word => word.starts_with("<")) else panic("it names no band")
+  ["{at} {band[1..band.size - 1]} {fault}"]
+}
+
+fn number_at(words: [Str], at: Size) -> Int { words[at].to_int() else panic("it isn't a number") }
+
+type Rules = List<Rule> where 1 <= it.size <= 4
+
+test "the output and the exit code are the models'" (moves: Moves, drawn: Rules) with scenarios {
+  // Without these two, which cover the whole world, few firings would be within limits.
+  low = Rule { from: 17, width: 4, heating: none, cooling: none, minutes: none, gas: none }
+  rules = each(drawn[..] + [], [low, Rule { ..low, from: 21 }] + drawn)
+  notes = small_world.model(moves, rules).keys()
+  file = OldWriter.pack([program(1, segments_of(moves))])
+  with_tool(() => {
+    write_file("kiln.fp", file)
+    write_file("limits.csv", limits_of(rules))
+    outcome = check(1)
+    expect outcome.exit_code == if notes.is_empty() { 0 } else { 1 }
+    expect outcome.stderr == ""
+
+    lines = outcome.stdout.lines().map(line => line.words().list().join(" "))
+    verdict_at = moves.size + 7
+    expect lines[4..verdict_at] == model_timeline(moves)
+
+    printed = lines[verdict_at + 1..]
+    expect printed.flat_map(line => notes_of(line)).sorted() == notes.sorted()
+    count = if notes.is_empty() {
+      "No breaches"
+    } else {
+      printed.size.with_noun("breach", "breaches")
+    }
+
+    expect lines[verdict_at] == "{count} of the limits for clay ({rules.size.with_noun("band")})."
   })
 }

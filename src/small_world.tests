@@ -1,0 +1,81 @@
+// Drawn firings and limits, with a slow model of their breaches that shares no code with the check.
+import ./fixtures { gas, heat, hold, wait }
+import ./programs { Gas, Segment }
+
+// The model's world is a few degrees around room temperature, so that edges often meet. A degree
+// takes about a minute, and at most of these rates that isn't a whole number of seconds, so
+// rounding often decides whether a limit of a few minutes is passed.
+pub type Near = Int where 17 <= it <= 24
+pub type Width = Int where 1 <= it <= 4
+pub type Pace = Int where 58 <= it <= 62
+pub type Short = Int where 0 <= it <= 6
+pub type Move = ramp(Near, Pace) | stay(Short) | switch_to(Gas) | pause
+pub type Moves = List<Move> where it.size <= 8
+
+pub data Rule {
+  from: Near,
+  width: Width,
+  heating: Pace?,
+  cooling: Pace?,
+  minutes: Short?,
+  gas: Gas?,
+}
+
+// Walks the firing a degree at a time, and notes what's wrong at each. It doubles temperatures, so
+// that an odd one stands for those between two whole degrees.
+pub fn model(moves: Moves, rules: [Rule]) -> Set<Text> {
+  var noted = Set<Text>(), now = 40, atmosphere = Gas.air, spent = List.filled(rules.size, 0)
+  for at, move in moves {
+    if move is :switch_to(chosen) { atmosphere = chosen }
+    target = if move is :ramp(near, _) { near * 2 } else { now }
+    var visited = if target == now { [now] } else { List<Int>() }
+    for point in min(now, target)..max(now, target) {
+      if point % 2 == 1 { visited.push(point) }
+    }
+
+    spent_earlier = copy spent
+    var degrees = List.filled(rules.size, 0)
+    for point in visited {
+      var is_covered = false
+      for index, rule in rules {
+        (low, high) = (rule.from * 2, (rule.from + rule.width) * 2)
+        if point < low or point > high { continue }
+        is_covered = true
+        if (point == low or point == high) and move is :ramp(_, _) | :switch_to(_) { continue }
+
+        before = spent[index]
+        if move is :stay(minutes) { spent[index] += minutes * 60 }
+        if move is :ramp(_, pace) and target != now {
+          degrees[index] += 1
+          while (spent[index] - spent_earlier[index]) * pace < degrees[index] * 3600 {
+            spent[index] += 1
+          }
+
+          allowed = if target > now { rule.heating } else { rule.cooling }
+          if allowed is some(most) and pace > most { noted.add("{at} {index} too_fast") }
+        }
+
+        if rule.gas is some(only) and only != atmosphere { noted.add("{at} {index} wrong_gas") }
+        if rule.minutes is some(most) {
+          if before <= most * 60 < spent[index] { noted.add("{at} {index} too_long") }
+          if move is :pause { noted.add("{at} {index} open_wait") }
+        }
+      }
+
+      if not is_covered { noted.add("{at} uncovered {point}") }
+    }
+
+    now = target
+  }
+
+  noted
+}
+
+pub fn segments_of(moves: Moves) -> List<Segment> {
+  moves.map(move => match move {
+    :ramp(target, pace) => heat(target, pace)
+    :stay(minutes) => hold(minutes)
+    :switch_to(chosen) => gas(chosen)
+    :pause => wait()
+  })
+}
