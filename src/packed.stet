@@ -31,8 +31,17 @@ Damaged is Shown {
   fn text(self) -> Text { "byte {@offset}: {@flaw.message}" }
 }
 
+spec fn has_unique_numbers(programs: [ValidProgram]) -> Bool {
+  every later in 0..programs.size {
+    every earlier in 0..later { programs[earlier].number != programs[later].number }
+  }
+}
+
 // Returns all of the file's programs. A flaw in any of them refuses the whole file.
 pub fn unpack(file: [u8]) -> List<ValidProgram> {
+  // A link never has two programs to choose between.
+  claim if succeeds { has_unique_numbers(result) }
+
   var input = cursor.new(checked_contents(file))
   programs = read_programs(edit input) catch cursor.Error(e) {
     fail Damaged { offset: e.offset, flaw: :cut_short }

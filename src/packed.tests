@@ -1,4 +1,4 @@
-import ./fixtures { heat, program, sealed, writable }
+import ./fixtures { gas, heat, hold, program, sealed, wait, writable }
 import ./old_writer { OldWriter }
 
 test "what the old writer packs is read back" (first: List<Segment>, second: List<Segment>) {
@@ -45,4 +45,36 @@ test "a flaw in a segment is reported with its place" {
   expect complaint(file_with(1, [0x60, 0])) == "byte 21: a program can't be numbered 0"
   expect complaint(file_with(2, [0x40, 0x50, each(0, 2, 3), each(0, 1)]))
     == "byte 21: a repeat doesn't go back to an earlier segment"
+}
+
+fn file_with_every_segment() -> List<u8> {
+  OldWriter.pack([
+    program(1, [heat(600, 100), hold(5), gas(:argon), :repeat(2, 2), :link(2)]),
+    program(2, [heat(20), hold(), wait(), :repeat_forever(1)]),
+  ])
+}
+
+test "a file with any byte changed, or that's cut anywhere, is refused" {
+  file = file_with_every_segment()
+  for at in 0..file.size {
+    expect unpack(file[..at]) fails Damaged { .. }
+    for flipped in 1..=255 {
+      var changed = copy file
+      changed[at] ^= u8(flipped)
+      expect unpack(changed) fails Damaged { .. }
+    }
+  }
+}
+
+// A reader that guessed at a flaw, or ignored some bits, would read two files as the same programs.
+test "behind a good checksum, a changed file is either refused or read exactly" {
+  file = file_with_every_segment()
+  for at in 0..file.size - 2 {
+    for byte in 0..=255 {
+      var contents = copy file[..file.size - 2]
+      contents[at] = u8(byte)
+      stored = unpack(sealed(contents)) catch _ { continue }
+      expect OldWriter.pack(stored.map(each => Program { ..each })) == sealed(contents)
+    }
+  }
 }
