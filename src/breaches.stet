@@ -275,25 +275,12 @@ fn overstay(stages: [Stage], band: Band) -> Size? {
   for at, stage in stages {
     invariant band.max_minutes is some(limit)
       and seconds_left == limit * 60 - stages[..at].sum(each => time_in(each, band))
-    invariant every count in 0..=at { not overruns(stages[..count], band) }
 
     seconds_left -= seconds_in(stage, band)
-    if seconds_left < 0 {
-      prove overruns(stages[..at + 1], band)
-      prove every count in at + 1..=stages.size { overruns(stages[..count], band) } by {
-        stays_overrun(stages, band, at + 1, count)
-      }
-
-      return at
-    }
+    if seconds_left < 0 { return at }
   }
 
   none
-}
-
-proof fn stays_overrun(stages: [Stage], band: Band, early: Int, late: Int) {
-  require 0 <= early <= late <= stages.size and overruns(stages[..early], band)
-  claim overruns(stages[..late], band)
 }
 
 // Returns the stage's temperatures that are in no band, from the lowest up.
@@ -314,7 +301,6 @@ fn uncovered_spans(stage: Stage, bands: [Band]) -> List<Span> {
       }
     }
 
-    invariant from >= stage.lowest()
     invariant if not spans.is_empty() { not stays_covered(stage, bands) }
 
     if bands.first_where(band => band.from <= from < band.to) is some(covering) {

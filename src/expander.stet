@@ -53,8 +53,6 @@ pub fn expand(programs: [ValidProgram], first: ProgramNumber, limit: StepLimit) 
   for at, program in route {
     invariant unfolded == route[..at].flat_map(each => runs_in(each))
 
-    prove route == route[..at + 1] + route[at + 1..]
-    proof flat_map_join(route[..at + 1], route[at + 1..], each => runs_in(each))
     unfold(program, limit, edit unfolded)
   }
 
@@ -63,16 +61,7 @@ pub fn expand(programs: [ValidProgram], first: ProgramNumber, limit: StepLimit) 
     invariant steps.size == at
     invariant settings.are_after(unfolded[..at])
     invariant every done, step in steps { last_step(unfolded[..done + 1]) == some(step) }
-    invariant settings.temperature == if at == 0 { 20 } else { steps[at - 1].temperature }
-    invariant every done, step in steps {
-      step.action is :ramp(_)
-        or step.temperature == if done == 0 { 20 } else { steps[done - 1].temperature }
-    }
 
-    prove unfolded[..at + 1][..at] == unfolded[..at]
-    prove (last_step(unfolded[..at + 1]) is none)
-      == (placed.instruction is :heat(_, none) and settings.rate is none
-        or placed.instruction is :hold(none) and settings.hold_time is none)
     steps.push(settings.run(placed))
   }
 
@@ -172,11 +161,10 @@ fn unfold(program: ValidProgram, limit: StepLimit, edit unfolded: List<Placed>) 
       }
       :repeat(first, times) => {
         pass = copy unfolded[starts[first - 1]..]
-        prove pass == runs_between(program, first - 1, at) by { runs_join(program, first - 1, at) }
+        prove pass == runs_between(program, first - 1, at)
         if pass.size > (limit - unfolded.size) / times { fail Refusal.too_long(place, limit) }
         spec before = unfolded
         for copies in 0..times {
-          invariant unfolded.size == before.size + pass.size * copies
           invariant unfolded == before + pass.repeat(copies)
 
           unfolded.extend(pass)

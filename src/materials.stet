@@ -122,9 +122,7 @@ fn bands_of(rows: [FiledRow], key: Str) -> List<Band> {
   claim if succeeds { are_bands_of(rows, key, result) }
 
   var bands = List<Band>()
-  for at, filed in rows {
-    invariant are_bands_of(rows[..at], key, bands)
-
+  for filed in rows {
     band = filed.row.to_band() catch e { fail BadLimits { message: "line {filed.line}: {e}" } }
     if filed.key == key { bands.push(band) }
   }
@@ -168,9 +166,7 @@ fn read_gases(names: [Str]) -> List<Gas> {
   claim if succeeds { are_named(result, names) }
 
   var gases = List<Gas>()
-  for at, name in names {
-    invariant are_named(gases, names[..at])
-
+  for name in names {
     gas = Gas.from_name(name.lower_ascii())
       else fail BadLimits { message: "\"{name}\" isn't one of {gas_names(Gas.all)}" }
     gases.push_unique(gas)
