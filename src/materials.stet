@@ -46,7 +46,7 @@ spec fn is_band_of(row: Row, band: Band) -> Bool {
     and band.max_heating == row.max_heating_c_per_h
     and band.max_cooling == row.max_cooling_c_per_h
     and band.max_minutes == row.max_minutes
-    and if row.gases is some(names) {
+    and if row.gases is some(names) and not names.is_blank() {
       band.gases is some(gases) and are_named(gases, names.words().list())
     } else {
       band.gases is none
@@ -158,7 +158,11 @@ fn Row.to_band(self) -> Band {
     max_heating: @max_heating_c_per_h,
     max_cooling: @max_cooling_c_per_h,
     max_minutes: @max_minutes,
-    gases: if @gases is some(names) { read_gases(names.words().list()) } else { none },
+    gases: if @gases is some(names) and not names.is_blank() {
+      read_gases(names.words().list())
+    } else {
+      none
+    },
   }
 }
 

@@ -21,6 +21,10 @@ test "a material has its own rows, in any case, and a blank cell is no limit" {
   expect read(text, "ALUMINA").bands == [burnout, Band { name: "sintering", from: 600, to: 1650 }]
 }
 
+test "a cell of gases that has only a line break is blank" {
+  expect read("{header}\nclay,a,0,9,,,,\"\n\"", "clay").bands[0].gases is none
+}
+
 test "a spreadsheet's byte-order mark and line endings are accepted" {
   expect read("\u{feff}{header}\r\nclay,\"low, slow\",0,9,,,,\r\n", "clay").bands[0].name
     == "low, slow"
