@@ -10,6 +10,9 @@
 - **Which band is a temperature on an edge in?** A hold or a wait there is in both bands, which is
   the stricter reading. A ramp that only starts or stops on an edge doesn't enter the band beyond,
   and a gas switch on an edge is in neither, so the gas can be changed between two bands.
+- **Should a misspelled material be caught?** A row for "porcelian" is taken as another material's,
+  so its limits don't apply to porcelain, and only the report's count of bands shows that. Catching
+  it would need a list of the materials that exist.
 
 ## Rules that must always hold
 1. The steps that I'm shown are the old reader's, in the same order and with the same values.

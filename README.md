@@ -54,21 +54,55 @@ them is a breach, so the highest band's top is the material's maximum.
 | `gases` | Those allowed, separated by spaces, out of air, nitrogen, argon, oxygen and hydrogen |
 
 ## What's proved
-These are about the programs and bands as they were read, and the results before they're worded.
+The proofs begin with the programs as they were unpacked and the CSV's rows as they were parsed. They
+end at the report's lines and the exit code.
+
+**Unfolding** (src/expander_rules.stet says what a firing means)
+- The steps are those of the segments that run, in order, through every repeat and link. Each has the
+  last rate, hold time, temperature and gas that were given.
+- Unfolding always comes to an end. It accepts a firing exactly when its programs are all there, it
+  doesn't loop forever, it has at most a million steps, and every setting that it inherits has been
+  set. Which reason is given for a refusal is only tested.
+- No two programs in an accepted file have the same number. The rest of unpacking is only tested.
+
+**Times**
+- A ramp lasts as long as its degrees take at its rate, rounded up to a second, and a hold lasts its
+  minutes. A gas switch or a wait counts as no time.
+- A step starts when all those before it have run, and the finish is the sum of their lengths. Each
+  is a minimum exactly when a wait comes before it.
+
+**Limits**
+- If the limits are accepted, each of the material's rows is one of its bands, with all of that row's
+  limits. Which spellings count as the same material, and which files are accepted, is only tested.
 - A ramp is reported as too fast for a band exactly when it passes through some part of that band
-  faster than the band allows.
-- A firing with no breaches never reaches a temperature outside every band, is never in a band in a
-  gas that isn't allowed there, and never waits in a band that has a time limit. Its steps' times in
-  a band add up to no more than the limit. Working out each step's time in a band is only tested.
-- A step's start, or the finish, is marked as a minimum exactly when a wait comes before it. The
-  finish is the sum of the steps' lengths.
-- Unfolding always comes to an end, and never accepts a firing that repeats forever or links in a
-  circle. That it accepts the others is only tested.
+  faster than the band allows. Nothing but a ramp changes the temperature.
+- A step is reported for a band exactly when it's there in a gas that isn't allowed, waits where the
+  time is limited, or takes the firing past the band's time limit. A ramp's time there is that of the
+  band's degrees that it crosses, rounded up.
+- A firing has no breaches exactly when it has none of those faults and never reaches a temperature
+  outside every band. The spans that are named for such temperatures are only tested.
+
+**The report and the exit code**
+- The report is on the firing and the material that were asked for. It has a row for each step, in
+  order, and as many lines of breaches as there are breaches.
+- A row has the `>` of a minimum exactly when a wait comes before it, and the finish is given as "at
+  the earliest" exactly when the firing has a wait.
+- The report says "No breaches" exactly when the firing is within limits. Once the options are
+  accepted, exit code 0 means that it is, and 1 that it isn't. That a good file gets as far as a
+  verdict is only tested, since it also depends on the old reader.
 
 **Checked on every run:** the steps are the old reader's, in order and value. It's proved that no
-firing is accepted without passing that comparison, but not that the two readers always agree.
+firing is accepted without passing that comparison, but not that the two readers always agree. If
+both refuse a firing, their reasons aren't compared.
 
-**Only tested:** the C code, reading both kinds of file, the readers' agreement on generated and
-damaged files, the steps' lengths and start times, that the other kinds of breach are never reported
-wrongly (against a model that walks each degree), the printed words and the exit codes. The longest
-firing, of a million steps, takes about a second and 130 MB, and more if its steps break many bands.
+**Only tested**
+- The C code. Both readers have to give a separate model's steps, or its reason for a refusal, on
+  drawn programs and damaged files.
+- Unpacking, by a round trip through the C writer, and by every change to one byte of a file.
+- Parsing the CSV, on drawn tables of limits.
+- The report's other words and figures, how a time is spelled, writing the lines out, and which of
+  the codes 2 to 5 is given. The whole command's rows, breaches and exit code are compared with
+  models on drawn firings and limits.
+
+The longest firing, of a million steps, takes about a second and 130 MB, and more if its steps break
+many bands.

@@ -16,11 +16,12 @@ pub fn write<E>(
   proved require found == breaches.find(planned.stages, material.bands)
   proved require found.is_empty() == breaches.keeps_limits(planned.stages, material.bands)
 
-  // Every stage and every breach gets a line, and each line is the one that belongs there.
+  // There's a line for every stage and every breach.
   claim if succeeds {
     emit.calls.size == heading_lines + planned.stages.size + summary_lines + found.size
   }
 
+  // The rows are in order, no minimum time is given as exact, and the verdict is right.
   claim before emit(line, _) {
     belongs_at(line, emit.calls.size - heading_lines, planned, material.bands)
   }
