@@ -38,6 +38,19 @@ test "a wrong gas is found even if the firing ends with the switch" {
   expect check([gas(:argon), heat(900, 60), gas(:oxygen)], inert) == [:in_band(2, 0, :wrong_gas)]
 }
 
+test "a gas that's allowed on neither side of an edge is a breach there" {
+  low = Band { name: "low", from: 20, to: 600, gases: some([:air]) }
+  high = Band { name: "high", from: 600, to: 1300, gases: some([:air, :nitrogen]) }
+  stages = timeline.plan(steps_of([heat(each(20, 600, 1300), 60), gas(:hydrogen)])).stages
+  expected: List<Breach> = match stages[1].from {
+    20 => [:in_band(1, 0, :wrong_gas)]
+    600 => [:in_band(1, 0, :wrong_gas), :in_band(1, 1, :wrong_gas)]
+    else => [:in_band(1, 1, :wrong_gas)]
+  }
+
+  expect find(stages, [low, high]) == expected
+}
+
 const peak = Band { name: "peak", from: 1000, to: 1100, max_minutes: 180 }
 
 test "time in a band adds up over ramps, holds and repeats, and is reported once" {
