@@ -1,6 +1,6 @@
 // Checks a planned firing against a material's bands.
 import ./materials { Band, Limit }
-import ./programs { Celsius }
+import ./programs { Celsius, Gas }
 import ./timeline { Stage, StageSeconds, ramp_seconds }
 
 pub type Fault =
@@ -32,6 +32,19 @@ spec fn reaches(stage: Stage, halves: Int) -> Bool {
 
 spec fn is_covered(bands: [Band], halves: Int) -> Bool {
   any band in bands { 2 * band.from <= halves <= 2 * band.to }
+}
+
+// Whether this temperature has limits, and all of them allow the gas.
+spec fn is_allowed_at(bands: [Band], halves: Int, gas: Gas) -> Bool {
+  is_covered(bands, halves) and every band in bands {
+    if 2 * band.from <= halves <= 2 * band.to and band.gases is some(allowed) { allowed.has(gas) }
+  }
+}
+
+// Whether the stage's gas is allowed just below the temperature that it ends at, or just above.
+spec fn ends_in_allowed_gas(stage: Stage, bands: [Band]) -> Bool {
+  is_allowed_at(bands, 2 * stage.step.temperature - 1, stage.step.gas)
+    or is_allowed_at(bands, 2 * stage.step.temperature + 1, stage.step.gas)
 }
 
 spec fn stays_in(stage: Stage, band: Band) -> Bool {
@@ -113,6 +126,11 @@ pub fn find(stages: [Stage], bands: [Band]) -> List<Breach> {
 
   // A firing has no breaches exactly when it's within limits.
   claim result.is_empty() == keeps_limits(stages, bands)
+
+  // Whatever kind of step it is, none leaves the load in a gas that the limits rule out there.
+  claim if result.is_empty() {
+    every stage in stages { ends_in_allowed_gas(stage, bands) }
+  }
 
   overstays = bands.map(band => overstay(stages, band))
   var found = List<Breach>()
