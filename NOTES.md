@@ -8,8 +8,10 @@
 - **Is a million steps enough?** SPEC.md gives no limit, but a few nested repeats can unfold into
   more steps than could ever be printed. A firing of more than 1,000,000 is refused as too long.
 - **Which band is a temperature on an edge in?** A hold or a wait there is in both bands, which is
-  the stricter reading. A ramp that only starts or stops on an edge doesn't enter the band beyond,
-  and a gas switch on an edge is in neither, so the gas can be changed between two bands.
+  the stricter reading. A ramp that only starts or stops on an edge doesn't enter the band beyond.
+  The gas can be changed on an edge, to one that's allowed just below it or just above it. Any other
+  is a breach of each band there that forbids it, even at the top of the highest band. A ramp that
+  goes nowhere is judged as such a switch.
 - **Should a misspelled material be caught?** A row for "porcelian" is taken as another material's,
   so its limits don't apply to porcelain, and only the report's count of bands shows that. Catching
   it would need a list of the materials that exist.

@@ -79,6 +79,8 @@ end at the report's lines and the exit code.
 - A step is reported for a band exactly when it's there in a gas that isn't allowed, waits where the
   time is limited, or takes the firing past the band's time limit. A ramp's time there is that of the
   band's degrees that it crosses, rounded up.
+- In a firing with no breaches, every step ends in a gas that's allowed just below its temperature or
+  just above it, even on a band's edge.
 - A firing has no breaches exactly when it has none of those faults and never reaches a temperature
   outside every band. The spans that are named for such temperatures are only tested.
 

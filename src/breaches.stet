@@ -59,6 +59,15 @@ spec fn enters(stage: Stage, band: Band) -> Bool {
   }
 }
 
+// Whether the band forbids the gas that the stage has in it. A stage that doesn't move, and only
+// touches the band's edge, is let off if the gas is allowed on the other side.
+spec fn breaks_gases(stage: Stage, band: Band, bands: [Band]) -> Bool {
+  touches = stage.from == stage.step.temperature and band.from <= stage.from <= band.to
+  band.gases is some(allowed)
+    and not allowed.has(stage.step.gas)
+    and (enters(stage, band) or (touches and not ends_in_allowed_gas(stage, bands)))
+}
+
 // How many of the band's degrees the stage goes through, counted one by one.
 spec fn degrees_in(stage: Stage, band: Band) -> Int {
   range_list(band.from, band.to).count(degree => reaches(stage, 2 * degree + 1))
@@ -80,12 +89,11 @@ spec fn overruns(stages: [Stage], band: Band) -> Bool {
 }
 
 // Whether the stage at this position breaks one of the band's limits in this way.
-spec fn has_fault(stages: [Stage], at: Int, band: Band, fault: Fault) -> Bool {
+spec fn has_fault(stages: [Stage], at: Int, band: Band, bands: [Band], fault: Fault) -> Bool {
   stage = stages.get(at) else return false
   match fault {
     :too_fast => any degree: Int { rushes_through(stage, band, degree) }
-    :wrong_gas =>
-      enters(stage, band) and band.gases is some(allowed) and not allowed.has(stage.step.gas)
+    :wrong_gas => breaks_gases(stage, band, bands)
     :too_long => overruns(stages[..at + 1], band) and not overruns(stages[..at], band)
     :open_wait =>
       stage.step.action is :wait(_) and stays_in(stage, band) and band.max_minutes is not none
@@ -100,17 +108,26 @@ spec fn stays_covered(stage: Stage, bands: [Band]) -> Bool {
 
 // Whether the stage is slow enough for the band, in a gas that it allows, and of a fixed length if
 // the band's time is limited.
-spec fn suits(stage: Stage, band: Band) -> Bool {
+spec fn suits(stage: Stage, band: Band, bands: [Band]) -> Bool {
   (every degree: Int { not rushes_through(stage, band, degree) })
-    and (if enters(stage, band) and band.gases is some(allowed) { allowed.has(stage.step.gas) })
+    and not breaks_gases(stage, band, bands)
     and (if stage.step.action is :wait(_) and stays_in(stage, band) { band.max_minutes is none })
 }
 
 // What it means for a firing to be within limits.
 pub spec fn keeps_limits(stages: [Stage], bands: [Band]) -> Bool {
   (every stage in stages {
-    stays_covered(stage, bands) and every band in bands { suits(stage, band) }
+    stays_covered(stage, bands) and every band in bands { suits(stage, band, bands) }
   }) and every band in bands { not overruns(stages, band) }
+}
+
+proof fn gas_is_allowed(stage: Stage, bands: [Band]) {
+  claim if stays_covered(stage, bands) and every band in bands { suits(stage, band, bands) } {
+    ends_in_allowed_gas(stage, bands)
+  }
+
+  // A stage that moves has just come through one of the two sides.
+  prove reaches(stage, 2 * stage.step.temperature + (stage.from - stage.step.temperature).sign())
 }
 
 // Returns every breach, in the order of the stages.
@@ -119,7 +136,7 @@ pub fn find(stages: [Stage], bands: [Band]) -> List<Breach> {
   claim every at in 0..stages.size {
     every index, band in bands {
       every fault: Fault {
-        result.has(:in_band(at, index, fault)) == has_fault(stages, at, band, fault)
+        result.has(:in_band(at, index, fault)) == has_fault(stages, at, band, bands, fault)
       }
     }
   }
@@ -140,7 +157,7 @@ pub fn find(stages: [Stage], bands: [Band]) -> List<Breach> {
         every fault: Fault {
           found.has(:in_band(position, index, fault))
             == (position < at
-              and is_flagged(position, stages[position], band, overstays[index], fault))
+              and is_flagged(position, stages[position], band, bands, overstays[index], fault))
         }
       }
     }
@@ -151,15 +168,28 @@ pub fn find(stages: [Stage], bands: [Band]) -> List<Breach> {
     found.append(stage_breaches(at, stage, bands, overstays))
   }
 
+  prove every stage in stages {
+    if found.is_empty() { ends_in_allowed_gas(stage, bands) }
+  } by {
+    gas_is_allowed(stage, bands)
+  }
+
   found
 }
 
 // Whether the code's test for this fault holds. `late` is the stage during which the band's time
 // runs out.
-spec fn is_flagged(at: Int, stage: Stage, band: Band, late: Size?, fault: Fault) -> Bool {
+spec fn is_flagged(
+  at: Int,
+  stage: Stage,
+  band: Band,
+  bands: [Band],
+  late: Size?,
+  fault: Fault,
+) -> Bool {
   match fault {
     :too_fast => is_too_fast(stage, band)
-    :wrong_gas => has_wrong_gas(stage, band)
+    :wrong_gas => breaks_gases(stage, band, bands)
     :too_long => late is some(position) and position == at
     :open_wait => is_open_wait(stage, band)
   }
@@ -167,7 +197,7 @@ spec fn is_flagged(at: Int, stage: Stage, band: Band, late: Size?, fault: Fault)
 
 spec fn is_clear(at: Int, stage: Stage, bands: [Band], overstays: [Size?]) -> Bool {
   stays_covered(stage, bands)
-    and (every band in bands { suits(stage, band) })
+    and (every band in bands { suits(stage, band, bands) })
     and every late in overstays {
       if late is some(position) { position != at }
     }
@@ -180,13 +210,14 @@ fn stage_breaches(at: Size, stage: Stage, bands: [Band], overstays: [Size?]) -> 
     every index, band in bands {
       every fault: Fault {
         result.has(:in_band(position, index, fault))
-          == (position == at and is_flagged(at, stage, band, overstays[index], fault))
+          == (position == at and is_flagged(at, stage, band, bands, overstays[index], fault))
       }
     }
   }
 
   claim result.is_empty() == is_clear(at, stage, bands, overstays)
 
+  counts_edges = stands_in_forbidden_gas(stage, bands)
   var found = List<Breach>()
   for index, band in bands {
     invariant every position: Size {
@@ -195,16 +226,16 @@ fn stage_breaches(at: Size, stage: Stage, bands: [Band], overstays: [Size?]) -> 
           found.has(:in_band(position, other, fault))
             == (position == at
               and other < index
-              and is_flagged(at, stage, each, overstays[other], fault))
+              and is_flagged(at, stage, each, bands, overstays[other], fault))
         }
       }
     }
 
     invariant found.is_empty()
-      == every other in 0..index { suits(stage, bands[other]) and overstays[other] != at }
+      == every other in 0..index { suits(stage, bands[other], bands) and overstays[other] != at }
 
     if is_too_fast(stage, band) { found.push(:in_band(at, index, :too_fast)) }
-    if has_wrong_gas(stage, band) { found.push(:in_band(at, index, :wrong_gas)) }
+    if has_wrong_gas(stage, band, counts_edges) { found.push(:in_band(at, index, :wrong_gas)) }
     if overstays[index] == at { found.push(:in_band(at, index, :too_long)) }
     if is_open_wait(stage, band) { found.push(:in_band(at, index, :open_wait)) }
   }
@@ -249,8 +280,26 @@ fn is_too_fast(stage: Stage, band: Band) -> Bool {
   is_in(stage, band) and rate_limit(stage, band) is some(limit) and rate > limit
 }
 
-fn has_wrong_gas(stage: Stage, band: Band) -> Bool {
-  is_in(stage, band) and band.gases is some(allowed) and not allowed.has(stage.step.gas)
+fn has_wrong_gas(stage: Stage, band: Band, counts_edges: Bool) -> Bool {
+  (is_in(stage, band) or (counts_edges and band.from <= stage.from <= band.to))
+    and not band.allows(stage.step.gas)
+}
+
+// The gas can be changed on the edge between two bands, but only to one that a side allows.
+fn stands_in_forbidden_gas(stage: Stage, bands: [Band]) -> Bool {
+  claim result == (stage.from == stage.step.temperature and not ends_in_allowed_gas(stage, bands))
+
+  stage.from == stage.step.temperature
+    and not allows_above(bands, stage.from - 1, stage.step.gas)
+    and not allows_above(bands, stage.from, stage.step.gas)
+}
+
+// Whether the gas may be used between `degree` and the one above it.
+fn allows_above(bands: [Band], degree: Int, gas: Gas) -> Bool {
+  claim result == is_allowed_at(bands, 2 * degree + 1, gas)
+
+  bands.any(band => band.from <= degree < band.to)
+    and not bands.any(band => band.from <= degree < band.to and not band.allows(gas))
 }
 
 fn is_open_wait(stage: Stage, band: Band) -> Bool {

@@ -17,6 +17,8 @@ pub data Band {
   gases: List<Gas>? = none,
 } where from < to
 
+pub fn Band.allows(self, gas: Gas) -> Bool { @gases?.has(gas) else true }
+
 pub data Material { name: Text, bands: List<Band> }
 
 data Row {

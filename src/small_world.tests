@@ -21,6 +21,12 @@ pub data Rule {
   gas: Gas?,
 }
 
+// Whether there are rules for this doubled temperature, and none of them asks for another gas.
+fn permits(rules: [Rule], point: Int, atmosphere: Gas) -> Bool {
+  there = rules.filter(rule => rule.from * 2 < point < (rule.from + rule.width) * 2)
+  not there.is_empty() and there.all(rule => (rule.gas else atmosphere) == atmosphere)
+}
+
 // Walks the firing a degree at a time, and notes what's wrong at each. It doubles temperatures, so
 // that an odd one stands for those between two whole degrees.
 pub fn model(moves: Moves, rules: [Rule]) -> Set<Text> {
@@ -41,7 +47,10 @@ pub fn model(moves: Moves, rules: [Rule]) -> Set<Text> {
         (low, high) = (rule.from * 2, (rule.from + rule.width) * 2)
         if point < low or point > high { continue }
         is_covered = true
-        if (point == low or point == high) and move is :ramp(_, _) | :switch_to(_) { continue }
+        if (point == low or point == high) and move is :ramp(_, _) | :switch_to(_) {
+          beyond = if point == low { point - 1 } else { point + 1 }
+          if permits(rules, beyond, atmosphere) { continue }
+        }
 
         before = spent[index]
         if move is :stay(minutes) { spent[index] += minutes * 60 }
