@@ -124,6 +124,16 @@ test "wrong options and unreadable files" with scenarios {
   })
 }
 
+test "a second file of limits or a second material is refused, and not skipped" with scenarios {
+  with_tool(() => {
+    write_file("loose.csv", "{limits.lines()[0]}\nclay,all,0,2000,,,,\nglass,all,0,2000,,,,")
+    expect run_command("kiln.fp 3 --limits limits.csv --limits loose.csv --material clay")
+      == stopped(2, "--limits was given twice (see --help)")
+    expect run_command("kiln.fp 3 --limits loose.csv --material clay --material glass")
+      == stopped(2, "--material was given twice (see --help)")
+  })
+}
+
 test "a reader that goes away ends the tool with 141" with scenarios {
   with_tool(() => {
     process = start_command("kiln.fp 1 --limits limits.csv --material clay")
