@@ -40,6 +40,7 @@
 - A rate or a time that equals its limit is within it.
 - A step has a breach for each band that it breaks, on every pass of a repeat. A band's time limit is
   reported once, at the step that passes it.
+- A run checks one material against one file of limits. An option that's given twice is refused.
 - A mistake in any row of the limits, or a column that's missing or unknown, refuses the whole file.
 - Case is ignored in the names of materials and gases. In a material's, so are invisible characters
   and the kind or amount of space between words. Any other spelling is another material.

@@ -129,7 +129,7 @@ fn main() -> u8 {
     any cli.read<Options>(_, _, _, _, _) returned given { is_verdict(given, result == 0) }
   }
 
-  options = cli.read<Options>("furnace") catch e { return cli.report(e) }
+  options = cli.read<Options>("furnace", reject_repeats: true) catch e { return cli.report(e) }
   outcome = run(options) catch failure {
     return io.report(failure.outcome.exit_code, "furnace: {system.unquoted_line(failure.message)}")
   }
