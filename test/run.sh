@@ -39,6 +39,14 @@ expect_text err 'no such file or folder'
 expect_exit 3 "$PROGRAM" kiln.fp 2 --limits limits.csv --material clay
 expect_text err 'endless loop'
 
+# Input that's longer than the format allows is refused, without being read to its end.
+{ head -c 50000000 /dev/zero && touch all_read; } 2> /dev/null |
+  expect_exit 3 "$PROGRAM" /dev/stdin 1 --limits limits.csv --material clay
+if [ -e all_read ]; then
+  echo "all 50 MB were read"
+  exit 1
+fi
+
 if [ -w /dev/full ]; then
   expect_exit 5 sh -c '"$PROGRAM" kiln.fp 1 --limits limits.csv --material clay > /dev/full'
   expect_text err 'the output is incomplete'
