@@ -9,6 +9,7 @@ import system
 import ./breaches
 import ./firings { Firing }
 import ./materials { Material }
+import ./packed
 import ./programs { ProgramNumber }
 import ./report
 import ./timeline
@@ -63,7 +64,12 @@ fn read_firing(options: Options) -> Firing {
     }
   }
 
-  file = io.read(options.file.path()) catch e {
+  file = io.read(options.file.path(), max_bytes: packed.max_file_size) catch e {
+    if e.reason is :too_large {
+      message = "{options.file}: it's larger than any file of furnace programs"
+      fail Failure { outcome: :refused, message }
+    }
+
     fail Failure { outcome: :bad_input, message: e.unquoted() }
   }
 

@@ -101,6 +101,16 @@ test "a firing that's refused prints no timeline" with scenarios {
   })
 }
 
+test "the largest file is read, and one with a byte more is refused" with scenarios {
+  file = OldWriter.pack(List.filled_by(255, at => program(at + 1, List.filled(255, heat(20, 1)))))
+  with_tool(() => {
+    write_file("kiln.fp", file)
+    expect check(255).exit_code == 0
+    write_file("kiln.fp", concat([file, "x"]))
+    expect check(255) == stopped(3, "kiln.fp: it's larger than any file of furnace programs")
+  })
+}
+
 test "readers that differ print no timeline" with scenarios {
   step = "(program 1, segment 1: ramp at 60 °C/h, 620 °C, air)"
   difference = "step 1 is {step} in the new one, and missing in the old"

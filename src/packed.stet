@@ -8,6 +8,10 @@ import ./programs {
 const magic = "FPRG"
 const version = 1
 const name_size = 12
+
+// The header, 255 programs that each have 255 of the longest segment, and the checksum.
+pub const max_file_size = 6 + 255 * (2 + name_size + 255 * 5) + 2
+
 const ccitt = crc.HighCrc.of(0x1021, 16)
 
 pub table Flaw      | message: Str {
