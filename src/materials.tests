@@ -45,6 +45,17 @@ test "nor does the kind of space between a name's words" {
   ).bands.map(band => band.name) == ["a", "b"]
 }
 
+// An editor curls quotes and lengthens dashes as they're typed, and a data sheet has subscripts.
+test "nor does the way that a name is typeset" {
+  (plain, typeset) = each(
+    ("low-fire", "low\u{2011}fire"),
+    ("clay - red", "clay \u{2013} red"),
+    ("potter's clay", "potter\u{2019}s clay"),
+    ("Al2O3", "Al\u{2082}O\u{2083}"),
+  )
+  expect read("{header}\n{plain},a,0,9,,,,\n{typeset},b,0,9,1,,,", plain).bands.size == 2
+}
+
 fn complaint(text: Str) -> Text {
   _ = read(text, "clay") catch e { return "{e}" }
   "none"
