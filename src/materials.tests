@@ -56,6 +56,46 @@ test "nor does the way that a name is typeset" {
   expect read("{header}\n{plain},a,0,9,,,,\n{typeset},b,0,9,1,,,", plain).bands.size == 2
 }
 
+fn chars_with(property: Str) -> List<Char> {
+  ranges = unicode.property_ranges(property) else panic("Unicode has that property")
+  var chars = List<Char>()
+  for range in ranges.chunks(2) {
+    for code in range[0]..=range[1] { chars.push(Char.of(u32(code)) else continue) }
+  }
+
+  chars
+}
+
+fn is_one_material(first: Str, second: Str) -> Bool {
+  rows = [first, second].map(name => "\"{name.replace("\"", "\"\"")}\",a,0,9,,,,")
+  read("{header}\n{rows.join("\n")}", first).bands.size == 2
+}
+
+test "no dash, space or unseen character in Unicode splits a material in two" {
+  (property, plain) = each(
+    ("Dash_Punctuation", "-"),
+    ("White_Space", " "),
+    ("Format", ""),
+    ("Default_Ignorable_Code_Point", ""),
+  )
+  expect chars_with(property).filter(char => not is_one_material("a{plain}b", "a{char}b")) == []
+}
+
+test "nor does a curled quote, a minus sign, or another form of any letter or number" {
+  expect is_one_material("'a' \"b\" -c", "\u{2018}a\u{2019} \u{201c}b\u{201d} \u{2212}c")
+  for char in chars_with("Letter") + chars_with("Number") {
+    plain = unicode.nfkd("{char}")
+    if plain != "{char}" { expect is_one_material("a{plain}b", "a{char}b") }
+  }
+}
+
+test "names that are spelled differently stay apart" {
+  expect not is_one_material(
+    "low-fire 2",
+    each("low fire 2", "lowfire 2", "low-fire 3", "low-fire"),
+  )
+}
+
 fn complaint(text: Str) -> Text {
   _ = read(text, "clay") catch e { return "{e}" }
   "none"
