@@ -42,5 +42,6 @@
   reported once, at the step that passes it.
 - A run checks one material against one file of limits. An option that's given twice is refused.
 - A mistake in any row of the limits, or a column that's missing or unknown, refuses the whole file.
-- Case is ignored in the names of materials and gases. In a material's, so are invisible characters
-  and the kind or amount of space between words. Any other spelling is another material.
+- Case is ignored in the names of materials and gases. In a material's, so are invisible characters,
+  the kind or amount of space between words, the kind of dash, curled quotes, and forms such as
+  subscripts and full-width letters (Al₂O₃ is Al2O3). Any other spelling is another material.

@@ -85,18 +85,29 @@ pub fn read(text: Str, name: Str) -> Material {
 }
 
 // A row whose name doesn't match is silently another material's. So case is ignored, and so are
-// invisible characters and the kind of space between words, which a spreadsheet doesn't show.
+// invisible characters and the way that the name is typeset, which are easy to miss in a
+// spreadsheet.
 fn key_of(name: Str) -> Text {
-  var visible = ""
-  for char in name.chars {
-    if char.is_space() {
-      visible.push(' ')
-    } else if not unicode.is_default_ignorable(char) and not char.is_unsafe_to_print() {
-      visible.push_char(char)
-    }
+  var plain = ""
+  for char in unicode.nfkc(name).chars {
+    if plain_form(char) is some(shown) { plain.push_char(shown) }
   }
 
-  unicode.name_key(visible.words().list().join(" "))
+  unicode.name_key(plain.words().list().join(" "))
+}
+
+// The character as a keyboard has it, or none if it's invisible.
+fn plain_form(char: Char) -> Char? {
+  category = unicode.category(char)
+  if char.is_space() { return ' ' }
+  if category is :dash_punctuation or char == '−' { return '-' }
+  if char is '‘' | '’' { return '\'' }
+  if char is '“' | '”' { return '"' }
+  if category is :format or unicode.is_default_ignorable(char) or char.is_unsafe_to_print() {
+    return none
+  }
+
+  char
 }
 
 // `key` is that of the row's material.
