@@ -82,6 +82,12 @@ test "temperatures between, above and below the bands are breaches" {
   ]
 }
 
+test "a band for every degree is checked within the time limit" {
+  bands = List.filled_by(65_535, from => Band { name: "one degree", from, to: from + 1 })
+  stages = timeline.plan(steps_of([heat(65_535, 60), heat(0), :repeat(1, 49)])).stages
+  expect find(stages, bands) == []
+}
+
 test "the breaches are those of a walk through each degree" (moves: Moves, rules: List<Rule>) {
   bands = rules.map(rule => Band {
     name: "band",
