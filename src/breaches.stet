@@ -1,4 +1,5 @@
 // Checks a planned firing against a material's bands.
+import cost
 import ./materials { Band, Limit }
 import ./programs { Celsius, Gas }
 import ./timeline { Stage, StageSeconds, ramp_seconds }
@@ -353,6 +354,9 @@ fn overstay(stages: [Stage], band: Band) -> Size? {
 // Returns the stage's temperatures that are in no band, from the lowest up.
 fn uncovered_spans(stage: Stage, bands: [Band]) -> List<Span> {
   claim result.is_empty() == stays_covered(stage, bands)
+
+  // This runs for each of up to a million stages, so its work only grows as the bands do.
+  claim cost.steps() <= 20 * (bands.size + 1)
 
   var spans = List<Span>(), from = stage.lowest()
   highest = stage.highest()
