@@ -151,6 +151,7 @@ pub fn find(stages: [Stage], bands: [Band]) -> List<Breach> {
   }
 
   overstays = bands.map(band => overstay(stages, band))
+  in_order = bands.sorted_by(band => band.from)
   var found = List<Breach>()
   for at, stage in stages {
     invariant every position in 0..stages.size {
@@ -166,7 +167,7 @@ pub fn find(stages: [Stage], bands: [Band]) -> List<Breach> {
     invariant found.is_empty()
       == every position in 0..at { is_clear(position, stages[position], bands, overstays) }
 
-    found.append(stage_breaches(at, stage, bands, overstays))
+    found.append(stage_breaches(at, stage, bands, in_order, overstays))
   }
 
   prove every stage in stages {
@@ -204,9 +205,17 @@ spec fn is_clear(at: Int, stage: Stage, bands: [Band], overstays: [Size?]) -> Bo
     }
 }
 
-// `overstays` has, for each band, the stage during which its time runs out.
-fn stage_breaches(at: Size, stage: Stage, bands: [Band], overstays: [Size?]) -> List<Breach> {
+// `in_order` has the bands from the lowest up. `overstays` has, for each of `bands`, the stage
+// during which its time runs out.
+fn stage_breaches(
+  at: Size,
+  stage: Stage,
+  bands: [Band],
+  in_order: [Band],
+  overstays: [Size?],
+) -> List<Breach> {
   require overstays.size == bands.size
+  proved require is_permutation(in_order, bands) and are_in_order(in_order)
   claim every position: Size {
     every index, band in bands {
       every fault: Fault {
@@ -241,7 +250,7 @@ fn stage_breaches(at: Size, stage: Stage, bands: [Band], overstays: [Size?]) -> 
     if is_open_wait(stage, band) { found.push(:in_band(at, index, :open_wait)) }
   }
 
-  found + uncovered_spans(stage, bands).map(span => Breach.uncovered(at, span))
+  found + uncovered_spans(stage, in_order).map(span => Breach.uncovered(at, span))
 }
 
 // Only a stage that stays on a band's edge is in the band there (see NOTES.md).
@@ -351,8 +360,15 @@ fn overstay(stages: [Stage], band: Band) -> Size? {
   none
 }
 
+spec fn are_in_order(bands: [Band]) -> Bool {
+  every later in 0..bands.size {
+    every earlier in 0..later { bands[earlier].from <= bands[later].from }
+  }
+}
+
 // Returns the stage's temperatures that are in no band, from the lowest up.
 fn uncovered_spans(stage: Stage, bands: [Band]) -> List<Span> {
+  proved require are_in_order(bands)
   claim result.is_empty() == stays_covered(stage, bands)
 
   // This runs for each of up to a million stages, so its work only grows as the bands do.
@@ -360,33 +376,33 @@ fn uncovered_spans(stage: Stage, bands: [Band]) -> List<Span> {
 
   var spans = List<Span>(), from = stage.lowest()
   highest = stage.highest()
-  if from == highest and not bands.any(band => band.from <= from <= band.to) {
-    prove reaches(stage, 2 * from) and not is_covered(bands, 2 * from)
-    spans.push(Span { from, to: from })
+  if from == highest {
+    prove reaches(stage, 2 * from)
+    if not bands.any(band => band.from <= from <= band.to) { spans.push(Span { from, to: from }) }
+    return spans
   }
 
-  while from < highest {
-    invariant if spans.is_empty() and (from > stage.lowest() or from == highest) {
+  for at, band in bands {
+    invariant from >= stage.lowest() and every earlier in 0..at { bands[earlier].to <= from }
+    invariant if spans.is_empty() and from > stage.lowest() {
       every halves: Int {
-        if 2 * stage.lowest() <= halves <= 2 * from { is_covered(bands, halves) }
+        if 2 * stage.lowest() <= halves <= 2 * min(from, highest) { is_covered(bands, halves) }
       }
     }
 
     invariant if not spans.is_empty() { not stays_covered(stage, bands) }
 
-    if bands.first_where(band => band.from <= from < band.to) is some(covering) {
-      from = covering.to
-      continue
+    if from < min(band.from, highest) {
+      prove reaches(stage, 2 * from + 1) and not is_covered(bands, 2 * from + 1)
+      spans.push(Span { from, to: min(band.from, highest) })
     }
 
-    var to = highest
-    for band in bands {
-      if from < band.from < to { to = band.from }
-    }
+    from = max(from, band.to)
+  }
 
+  if from < highest {
     prove reaches(stage, 2 * from + 1) and not is_covered(bands, 2 * from + 1)
-    spans.push(Span { from, to })
-    from = to
+    spans.push(Span { from, to: highest })
   }
 
   spans
