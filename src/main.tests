@@ -85,6 +85,29 @@ test "a firing with a wait, and every kind of breach" with scenarios {
   with_tool(() => { expect check(3) == CommandResult { exit_code: 1, stdout } })
 }
 
+test "a breach names the segment that has to change, after a link and on each pass" with scenarios {
+  file = OldWriter.pack([
+    program(1, [hold(5), :link(7)]),
+    program(7, [heat(30, 201), heat(20, 200), :repeat(1, 1)]),
+  ])
+  words = "heats at 201 °C/h in whole (0 to 1000 °C), where the limit is 200 °C/h"
+  with_tool(() => {
+    write_file("kiln.fp", file)
+    expect check(1).stdout.ends_with(
+      "  step 2 (program 7, segment 1): {words}\n  step 4 (program 7, segment 1): {words}\n"
+    )
+  })
+}
+
+test "a name can't add a line to the report, or send an escape to the terminal" with scenarios {
+  with_tool(() => {
+    write_file("limits.csv", "{limits.lines()[0]}\nclay,\"a\nNo breaches\x1b\",0,999,,0,,")
+    stdout = run_command("kiln.fp 1 --limits limits.csv --material clay\x1b").stdout
+    expect stdout.contains("1 breach of the limits for clay\u{fffd} (1 band).")
+    expect stdout.contains(" in a\u{fffd}No breaches\u{fffd} (0 to 999 °C)")
+  })
+}
+
 fn stopped(exit_code: u8, message: Str) -> CommandResult {
   CommandResult { exit_code, stderr: "furnace: {message}\n" }
 }

@@ -112,6 +112,12 @@ test "a mistake in any material's row is refused" {
   expect complaint("{header}\nglass,a,0,9").contains("line 2")
 }
 
+test "a row with anything in it is never skipped as blank" {
+  var cells = List.filled(8, "")
+  cells[each(0..8)] = "1"
+  expect complaint("{header}\nclay,a,0,9,,,,\n{cells.join(",")}").contains("line 3")
+}
+
 test "a column can't be missing, unknown or given twice" {
   expect complaint(header.replace(",gases", "")) == "the column \"gases\" is missing"
   expect complaint("{header},min_minutes").starts_with("the column \"min_minutes\" isn't one of")
