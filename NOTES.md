@@ -13,8 +13,17 @@
   is a breach of each band there that forbids it, even at the top of the highest band. A ramp that
   goes nowhere is judged as such a switch.
 - **Should a misspelled material be caught?** A row for "porcelian" is taken as another material's,
-  so its limits don't apply to porcelain, and only the report's count of bands shows that. Catching
-  it would need a list of the materials that exist.
+  so its limits don't apply to porcelain, and a firing that breaks them exits with 0. Only the
+  report's count of bands shows that. The same goes for a look-alike letter from another alphabet.
+  Catching it would need a list of the materials that exist.
+- **May a firing end hot?** Nothing is checked after the last step, so one that stops at 1280 °C, in a
+  band with a time limit, has no breaches. It could be a breach instead, as a wait there is.
+- **Should a band's time be added up exactly?** Each ramp's time there is rounded up, which errs
+  toward a breach. 70 degrees at 140 °C/h meets a limit of 30 minutes as one ramp, but as ramps of 1
+  and 69 degrees it's a second over. A minimum finishing time can also be up to a second late for
+  each ramp. That's right if the controller runs ramps in whole seconds.
+- **Should a long list of breaches be cut short?** All of them are held in memory and printed, so a
+  million steps that break hundreds of bands each can run out of memory, and give no verdict.
 
 ## Rules that must always hold
 1. The steps that I'm shown are the old reader's, in the same order and with the same values.
@@ -34,6 +43,7 @@
   time. A wait stays at the temperature that it began at.
 - Damage anywhere in the file refuses every program in it. A loop, a broken link or an unset setting
   only refuses the firings that reach it. A program with no segments is a firing with no steps.
+- A file that's larger than the format allows is refused as damaged, without being read to its end.
 - A firing with several faults is refused for one: damage, then an endless loop or a missing program,
   then too many steps, then an unset setting. The old reader names the first that it meets, so two
   refusals for different reasons aren't a mismatch.

@@ -39,6 +39,8 @@ describes the packed format, and samples/make_kiln.c shows how the C writer make
 | 3 | The firing is refused: it's damaged, endless or too long, or lacks a program or a setting |
 | 4 | The old reader disagrees, so no timeline is printed |
 | 5 | The output couldn't be written |
+| 102 | Memory ran out |
+| 141 | Whatever was reading the output stopped early, as `head` does |
 
 ## The limits
 A CSV file such as samples/limits.csv has a row for each temperature band of each material. Numbers
@@ -73,12 +75,13 @@ end at the report's lines and the exit code.
 
 **Limits**
 - If the limits are accepted, each of the material's rows is one of its bands, with all of that row's
-  limits. Which spellings count as the same material, and which files are accepted, is only tested.
+  limits. Which spellings count as the same material, which rows are skipped as blank, and which
+  files are accepted, is only tested.
 - A ramp is reported as too fast for a band exactly when it passes through some part of that band
   faster than the band allows. Nothing but a ramp changes the temperature.
 - A step is reported for a band exactly when it's there in a gas that isn't allowed, waits where the
   time is limited, or takes the firing past the band's time limit. A ramp's time there is that of the
-  band's degrees that it crosses, rounded up.
+  band's degrees that it crosses, rounded up. NOTES.md says when a step on an edge is in the band.
 - In a firing with no breaches, every step ends in a gas that's allowed just below its temperature or
   just above it, even on a band's edge.
 - A firing has no breaches exactly when it has none of those faults and never reaches a temperature
@@ -86,7 +89,8 @@ end at the report's lines and the exit code.
 
 **The report and the exit code**
 - The report is on the firing and the material that were asked for. It has a row for each step, in
-  order, and as many lines of breaches as there are breaches.
+  order, and as many lines of breaches as there are breaches. Which step, band and fault each of
+  those lines names is only tested.
 - A row has the `>` of a minimum exactly when a wait comes before it, and the finish is given as "at
   the earliest" exactly when the firing has a wait.
 - The report says "No breaches" exactly when the firing is within limits. Once the options are
@@ -98,13 +102,13 @@ firing is accepted without passing that comparison, but not that the two readers
 both refuse a firing, their reasons aren't compared.
 
 **Only tested**
-- The C code. Both readers have to give a separate model's steps, or its reason for a refusal, on
-  drawn programs and damaged files.
+- The C code, including that it comes to an end. Both readers have to give a separate model's steps,
+  or its reason for a refusal, on drawn programs and damaged files.
 - Unpacking, by a round trip through the C writer, and by every change to one byte of a file.
 - Parsing the CSV, on drawn tables of limits.
 - The report's other words and figures, how a time is spelled, writing the lines out, and which of
   the codes 2 to 5 is given. The whole command's rows, breaches and exit code are compared with
   models on drawn firings and limits.
 
-The longest firing, of a million steps, takes about a second and 130 MB, and more if its steps break
-many bands.
+The longest firing, of a million steps, takes about a second and 130 MB, or two seconds against 200
+bands. Each million breaches adds about 25 MB.
