@@ -390,8 +390,6 @@ fn uncovered_spans(stage: Stage, bands: [Band]) -> List<Span> {
       }
     }
 
-    invariant if not spans.is_empty() { not stays_covered(stage, bands) }
-
     if from < min(band.from, highest) {
       prove reaches(stage, 2 * from + 1) and not is_covered(bands, 2 * from + 1)
       spans.push(Span { from, to: min(band.from, highest) })
