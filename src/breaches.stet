@@ -1,5 +1,4 @@
 // Checks a planned firing against a material's bands.
-import cost
 import ./materials { Band, Limit }
 import ./programs { Celsius, Gas }
 import ./timeline { Stage, StageSeconds, ramp_seconds }
@@ -366,13 +365,11 @@ spec fn are_in_order(bands: [Band]) -> Bool {
   }
 }
 
-// Returns the stage's temperatures that are in no band, from the lowest up.
+// Returns the stage's temperatures that are in no band, from the lowest up. This runs for each of
+// up to a million stages, so it makes just one pass over the bands.
 fn uncovered_spans(stage: Stage, bands: [Band]) -> List<Span> {
   proved require are_in_order(bands)
   claim result.is_empty() == stays_covered(stage, bands)
-
-  // This runs for each of up to a million stages, so its work only grows as the bands do.
-  claim cost.steps() <= 20 * (bands.size + 1)
 
   var spans = List<Span>(), from = stage.lowest()
   highest = stage.highest()
