@@ -1,29 +1,12 @@
 # Notes
 
 ## Open questions
-- **Is this the real file format?** SPEC.md gives none, so the one in legacy/fprog.h is made up,
-  along with the old module. Files from a real controller would need both readers changed.
-- **Does a link come back?** Here it doesn't: the firing goes on in the other program and ends
-  there, and the segments after a link never run.
-- **Is a million steps enough?** SPEC.md gives no limit, but a few nested repeats can unfold into
-  more steps than could ever be printed. A firing of more than 1,000,000 is refused as too long.
-- **Which band is a temperature on an edge in?** A hold or a wait there is in both bands, which is
-  the stricter reading. A ramp that only starts or stops on an edge doesn't enter the band beyond.
-  The gas can be changed on an edge, to one that's allowed just below it or just above it. Any other
-  is a breach of each band there that forbids it, even at the top of the highest band. A ramp that
-  goes nowhere is judged as such a switch.
 - **Should a misspelled material be caught?** A row for "porcelian" is taken as another material's,
   so its limits don't apply to porcelain, and a firing that breaks them exits with 0. Only the
   report's count of bands shows that. The same goes for a look-alike letter from another alphabet.
   Catching it would need a list of the materials that exist.
 - **May a firing end hot?** Nothing is checked after the last step, so one that stops at 1280 °C, in a
   band with a time limit, has no breaches. It could be a breach instead, as a wait there is.
-- **Should a band's time be added up exactly?** Each ramp's time there is rounded up, which errs
-  toward a breach. 70 degrees at 140 °C/h meets a limit of 30 minutes as one ramp, but as ramps of 1
-  and 69 degrees it's a second over. A minimum finishing time can also be up to a second late for
-  each ramp. That's right if the controller runs ramps in whole seconds.
-- **Should a long list of breaches be cut short?** All of them are held in memory and printed, so a
-  million steps that break hundreds of bands each can run out of memory, and give no verdict.
 
 ## Rules that must always hold
 1. The steps that I'm shown are the old reader's, in the same order and with the same values.
@@ -35,21 +18,31 @@
 6. A damaged file, or a setting that nothing has set, is refused and never guessed at.
 
 ## Other rules
+- The packed format is the one in legacy/fprog.h.
 - A firing starts at 20 °C in air, with no rate or hold time set.
 - Settings are inherited in the order that steps run, so a repeat's second pass inherits from the end
   of its first, and a linked program inherits from the one that linked to it.
+- A link doesn't come back. The firing goes on in the other program, and the segments after a link
+  never run.
+- A firing of more than 1,000,000 steps is refused as too long.
 - A repeat's count is of the passes after the first. Repeats may nest or overlap.
-- A ramp's time, and its time in each band, is rounded up to a whole second. A gas switch takes no
-  time. A wait stays at the temperature that it began at.
+- Ramps run in whole seconds, so a ramp's time, and its time in each band, is rounded up. A gas
+  switch takes no time. A wait stays at the temperature that it began at.
 - Damage anywhere in the file refuses every program in it. A loop, a broken link or an unset setting
   only refuses the firings that reach it. A program with no segments is a firing with no steps.
 - A file that's larger than the format allows is refused as damaged, without being read to its end.
 - A firing with several faults is refused for one: damage, then an endless loop or a missing program,
-  then too many steps, then an unset setting. The old reader names the first that it meets, so two
-  refusals for different reasons aren't a mismatch.
+  then too many steps, then an unset setting. The old reader names the first that it meets, so when
+  both readers refuse, their reasons aren't compared.
+- A hold or a wait on the edge between two bands is in both. A ramp that only starts or stops on an
+  edge doesn't enter the band beyond.
+- The gas can be changed on an edge, to one that's allowed just below it or just above it. Any other
+  is a breach of each band there that forbids it, even at the top of the highest band. A ramp that
+  goes nowhere is judged as such a switch.
 - A rate or a time that equals its limit is within it.
 - A step has a breach for each band that it breaks, on every pass of a repeat. A band's time limit is
   reported once, at the step that passes it.
+- The list of breaches is never cut short, and the limits file has no cap on its size.
 - A run checks one material against one file of limits. An option that's given twice is refused.
 - A mistake in any row of the limits, or a column that's missing or unknown, refuses the whole file.
 - Case is ignored in the names of materials and gases. In a material's, so are invisible characters,

@@ -55,6 +55,10 @@ them is a breach, so the highest band's top is the material's maximum.
 | `max_minutes` | The most time in it over the whole firing. A wait there is a breach, since it may overrun |
 | `gases` | Those allowed, separated by spaces, out of air, nitrogen, argon, oxygen and hydrogen |
 
+Ramps run in whole seconds, and a ramp's time in a band is rounded up. That can add as much as a
+second for each ramp. So 70 degrees at 140 °C/h meets a limit of 30 minutes as one ramp, but as ramps
+of 1 and 69 degrees it's a second over.
+
 ## What's proved
 The proofs begin with the programs as they were unpacked and the CSV's rows as they were parsed. They
 end at the report's lines and the exit code.
