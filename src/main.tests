@@ -3,6 +3,7 @@ import server/scenarios { CommandResult, run_command, start_command, write_file 
 import ./fixtures { gas, heat, hold, program, wait }
 import ./old_reader { OldReader }
 import ./old_writer { OldWriter }
+import ./programs { Program }
 import ./small_world { Moves, Rule, segments_of }
 
 const limits = """
@@ -105,6 +106,37 @@ test "a name can't add a line to the report, or send an escape to the terminal" 
     stdout = run_command("kiln.fp 1 --limits limits.csv --material clay\x1b").stdout
     expect stdout.contains("1 breach of the limits for clay\u{fffd} (1 band).")
     expect stdout.contains(" in a\u{fffd}No breaches\u{fffd} (0 to 999 °C)")
+  })
+}
+
+// Fires program 1 against these rows of limits, and leaves out what's printed before the finish.
+fn summary(stored: List<Program>, rows: Str, material: Str) -> CommandResult {
+  write_file("kiln.fp", OldWriter.pack(stored))
+  write_file("limits.csv", "{limits.lines()[0]}\n{rows}\n")
+  outcome = run_command("kiln.fp 1 --limits limits.csv --material '{material}'")
+  finish_at = outcome.stdout.find_bytes("Finishes after") else return outcome
+  CommandResult { ..outcome, stdout: outcome.stdout[finish_at..] }
+}
+
+const porcelain = """
+  porcelain,burnout,0,600,150,150,,air oxygen
+  porcelain,quartz inversion,550,600,60,50,,
+  porcelain,body,600,1200,150,150,,
+  porcelain,peak,1200,1300,150,150,120,air nitrogen
+  """
+
+test "a firing that ends hot in a band with a time limit is a breach" with scenarios {
+  stdout = """
+    Finishes after 16:00:00.
+    Ends at 1280 °C, and cooling from there isn't checked.
+
+    1 breach of the limits for porcelain (4 bands).
+      step 3 (program 1, segment 3): ends the firing in peak (1200 to 1300 °C), so it may pass the limit of 120 min
+
+    """
+  firing = program(1, [heat(620, 60), heat(1280, 120), hold(30)])
+  with_tool(() => {
+    expect summary([firing], porcelain, "porcelain") == CommandResult { exit_code: 1, stdout }
   })
 }
 
