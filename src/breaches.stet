@@ -88,6 +88,13 @@ spec fn overruns(stages: [Stage], band: Band) -> Bool {
   band.max_minutes is some(limit) and stages.sum(stage => time_in(stage, band)) > limit * 60
 }
 
+// Whether the firing is over with the load above 20 °C, and in the band or on its edge.
+spec fn is_left_hot_in(stages: [Stage], band: Band) -> Bool {
+  stages.last() is some(stage)
+    and stage.step.temperature > 20
+    and band.from <= stage.step.temperature <= band.to
+}
+
 // Whether the stage at this position breaks one of the band's limits in this way.
 spec fn has_fault(stages: [Stage], at: Int, band: Band, bands: [Band], fault: Fault) -> Bool {
   stage = stages.get(at) else return false
@@ -118,7 +125,10 @@ spec fn suits(stage: Stage, band: Band, bands: [Band]) -> Bool {
 pub spec fn keeps_limits(stages: [Stage], bands: [Band]) -> Bool {
   (every stage in stages {
     stays_covered(stage, bands) and every band in bands { suits(stage, band, bands) }
-  }) and every band in bands { not overruns(stages, band) }
+  })
+    and every band in bands {
+      not overruns(stages, band) and (if is_left_hot_in(stages, band) { band.max_minutes is none })
+    }
 }
 
 proof fn gas_is_allowed(stage: Stage, bands: [Band]) {
@@ -147,6 +157,13 @@ pub fn find(stages: [Stage], bands: [Band]) -> List<Breach> {
   // Whatever kind of step it is, none leaves the load in a gas that the limits rule out there.
   claim if result.is_empty() {
     every stage in stages { ends_in_allowed_gas(stage, bands) }
+  }
+
+  // However long a hot load is left where the firing ended, it passes no time limit.
+  claim if result.is_empty() and stages.last() is some(final) and final.step.temperature > 20 {
+    every band in bands {
+      band.max_minutes is none or not (band.from <= final.step.temperature <= band.to)
+    }
   }
 
   overstays = bands.map(band => overstay(stages, band))

@@ -244,7 +244,12 @@ fn model_timeline(moves: Moves) -> List<Text> {
   }
 
   caveat = if has_waited { " at the earliest, since a wait has no fixed length" } else { "" }
-  lines + ["", "Finishes after {model_clock(now)}{caveat}.", ""]
+  lines += ["", "Finishes after {model_clock(now)}{caveat}."]
+  if temperature > 20 {
+    lines.push("Ends at {temperature} °C, and cooling from there isn't checked.")
+  }
+
+  lines + [""]
 }
 
 // Each of clay's rows is named by its position, and follows one of glass's that nothing could keep.
@@ -276,6 +281,7 @@ fn notes_of(line: Str) -> List<Text> {
     "uses" => "wrong_gas"
     "passes" => "too_long"
     "waits" => "open_wait"
+    "ends" => "ends_hot"
     else => panic("no breach is worded like that")
   }
 
@@ -301,8 +307,9 @@ test "the output and the exit code are the models'" (moves: Moves, drawn: Rules)
     expect outcome.stderr == ""
 
     lines = outcome.stdout.lines().map(line => line.words().list().join(" "))
-    verdict_at = moves.size + 7
-    expect lines[4..verdict_at] == model_timeline(moves)
+    expected = model_timeline(moves)
+    verdict_at = 4 + expected.size
+    expect lines[4..verdict_at] == expected
 
     printed = lines[verdict_at + 1..]
     expect printed.flat_map(line => notes_of(line)).sorted() == notes.sorted()

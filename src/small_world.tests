@@ -77,6 +77,14 @@ pub fn model(moves: Moves, rules: [Rule]) -> Set<Text> {
     now = target
   }
 
+  for index, rule in rules {
+    if now > 40
+        and rule.from * 2 <= now <= (rule.from + rule.width) * 2
+        and rule.minutes is not none {
+      noted.add("{moves.size - 1} {index} ends_hot")
+    }
+  }
+
   noted
 }
 
