@@ -5,8 +5,6 @@
   so its limits don't apply to porcelain, and a firing that breaks them exits with 0. Only the
   report's count of bands shows that. The same goes for a look-alike letter from another alphabet.
   Catching it would need a list of the materials that exist.
-- **May a firing end hot?** Nothing is checked after the last step, so one that stops at 1280 °C, in a
-  band with a time limit, has no breaches. It could be a breach instead, as a wait there is.
 
 ## Rules that must always hold
 1. The steps that I'm shown are the old reader's, in the same order and with the same values.
@@ -16,6 +14,7 @@
 4. After a wait with no fixed length, every time is given as a minimum, and never as exact.
 5. An endless loop is refused. The command never hangs on one, or shows part of one as a firing.
 6. A damaged file, or a setting that nothing has set, is refused and never guessed at.
+7. A firing that leaves my load hot in a band with a time limit is never called within limits.
 
 ## Other rules
 - The packed format is the one in legacy/fprog.h.

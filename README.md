@@ -59,6 +59,14 @@ Ramps run in whole seconds, and a ramp's time in a band is rounded up. That can 
 second for each ramp. So 70 degrees at 140 °C/h meets a limit of 30 minutes as one ramp, but as ramps
 of 1 and 69 degrees it's a second over.
 
+A firing ends hot if its last step ends above 20 °C. The report then says so after the finish:
+
+    Ends at 1280 °C, and cooling from there isn't checked.
+
+By itself that's no breach. But nothing fixes how long the load stays there, so each band that has a
+time limit and holds that temperature, edges included, gives a breach at the last step. These come
+after all other breaches, in the order of the bands, even for a band that already has one.
+
 ## What's proved
 The proofs begin with the programs as they were unpacked and the CSV's rows as they were parsed. They
 end at the report's lines and the exit code.
@@ -86,6 +94,8 @@ end at the report's lines and the exit code.
 - A step is reported for a band exactly when it's there in a gas that isn't allowed, waits where the
   time is limited, or takes the firing past the band's time limit. A ramp's time there is that of the
   band's degrees that it crosses, rounded up. NOTES.md says when a step on an edge is in the band.
+- The last step is reported for ending the firing in a band exactly when it ends above 20 °C, in that
+  band or on its edge, and the band has a time limit.
 - In a firing with no breaches, every step ends in a gas that's allowed just below its temperature or
   just above it, even on a band's edge.
 - A firing has no breaches exactly when it has none of those faults and never reaches a temperature
@@ -94,9 +104,10 @@ end at the report's lines and the exit code.
 **The report and the exit code**
 - The report is on the firing and the material that were asked for. It has a row for each step, in
   order, and as many lines of breaches as there are breaches. Which step, band and fault each of
-  those lines names is only tested.
+  those lines names, and their order, is only tested.
 - A row has the `>` of a minimum exactly when a wait comes before it, and the finish is given as "at
   the earliest" exactly when the firing has a wait.
+- The line after the finish gives the last step's temperature exactly when that's above 20 °C.
 - The report says "No breaches" exactly when the firing is within limits. Once the options are
   accepted, exit code 0 means that it is, and 1 that it isn't. That a good file gets as far as a
   verdict is only tested, since it also depends on the old reader.

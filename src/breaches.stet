@@ -8,6 +8,7 @@ pub type Fault =
   | wrong_gas
   | too_long   // This is the stage that takes the firing's time in the band past its limit.
   | open_wait  // The band has a time limit, which a wait may run past.
+  | ends_hot   // The band has a time limit, and this last stage leaves the load hot in it.
 
 pub data Span { from: Celsius, to: Celsius }
 
@@ -104,6 +105,8 @@ spec fn has_fault(stages: [Stage], at: Int, band: Band, bands: [Band], fault: Fa
     :too_long => overruns(stages[..at + 1], band) and not overruns(stages[..at], band)
     :open_wait =>
       stage.step.action is :wait(_) and stays_in(stage, band) and band.max_minutes is not none
+    :ends_hot =>
+      at == stages.size - 1 and is_left_hot_in(stages, band) and band.max_minutes is not none
   }
 }
 
@@ -140,7 +143,7 @@ proof fn gas_is_allowed(stage: Stage, bands: [Band]) {
   prove reaches(stage, 2 * stage.step.temperature + (stage.from - stage.step.temperature).sign())
 }
 
-// Returns every breach, in the order of the stages.
+// Returns every breach, in the order of the stages, with those for ending hot last.
 pub fn find(stages: [Stage], bands: [Band]) -> List<Breach> {
   // A stage is reported for a band exactly when it breaks that band's limit.
   claim every at in 0..stages.size {
@@ -192,11 +195,52 @@ pub fn find(stages: [Stage], bands: [Band]) -> List<Breach> {
     gas_is_allowed(stage, bands)
   }
 
+  prove every index, band in bands {
+    if found.is_empty() { overstays[index] is none and not overruns(stages, band) }
+  }
+
+  found + end_breaches(stages, bands)
+}
+
+// Nothing fixes how long a hot load stays where it's left, so it may pass any time limit there.
+fn end_breaches(stages: [Stage], bands: [Band]) -> List<Breach> {
+  claim every at in 0..stages.size {
+    every index, band in bands {
+      every fault: Fault {
+        result.has(:in_band(at, index, fault))
+          == (fault is :ends_hot and has_fault(stages, at, band, bands, :ends_hot))
+      }
+    }
+  }
+
+  claim result.is_empty() == every band in bands {
+    if is_left_hot_in(stages, band) { band.max_minutes is none }
+  }
+
+  temperature = timeline.hot_end(stages) else return []
+  var found = List<Breach>()
+  for index, band in bands {
+    invariant every at: Size {
+      every other, each in bands {
+        every fault: Fault {
+          found.has(:in_band(at, other, fault))
+            == (other < index
+              and fault is :ends_hot
+              and has_fault(stages, at, each, bands, :ends_hot))
+        }
+      }
+    }
+
+    if band.from <= temperature <= band.to and band.max_minutes is not none {
+      found.push(:in_band(stages.size - 1, index, :ends_hot))
+    }
+  }
+
   found
 }
 
-// Whether the code's test for this fault holds. `late` is the stage during which the band's time
-// runs out.
+// Whether `stage_breaches` flags this fault. `late` is the stage during which the band's time runs
+// out.
 spec fn is_flagged(
   at: Int,
   stage: Stage,
@@ -205,11 +249,14 @@ spec fn is_flagged(
   late: Size?,
   fault: Fault,
 ) -> Bool {
+  opaque
+
   match fault {
     :too_fast => is_too_fast(stage, band)
     :wrong_gas => breaks_gases(stage, band, bands)
     :too_long => late is some(position) and position == at
     :open_wait => is_open_wait(stage, band)
+    :ends_hot => false
   }
 }
 

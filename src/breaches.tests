@@ -56,8 +56,10 @@ const peak = Band { name: "peak", from: 1000, to: 1100, max_minutes: 180 }
 test "time in a band adds up over ramps, holds and repeats, and is reported once" {
   expect check([heat(1100, 100), hold(60), heat(20)], peak) == []
   expect check([heat(1100, 100), hold(61), heat(20)], peak) == [:in_band(2, 0, :too_long)]
-  expect check([heat(1100, 100), hold(50), :repeat(2, 5)], peak) == [:in_band(3, 0, :too_long)]
-  expect check([heat(1100, 100)], Band { ..peak, max_minutes: Int.max_value() }) == []
+  expect check([heat(1100, 100), hold(50), :repeat(2, 5)], peak)
+    == [:in_band(3, 0, :too_long), :in_band(6, 0, :ends_hot)]
+  expect check([heat(1100, 100)], Band { ..peak, max_minutes: Int.max_value() })
+    == [:in_band(0, 0, :ends_hot)]
 }
 
 test "each ramp's time in a band is rounded up, and a second too many is a breach" {
@@ -69,7 +71,8 @@ test "each ramp's time in a band is rounded up, and a second too many is a breac
 }
 
 test "a wait is a breach only in a band with a time limit" {
-  expect check([heat(999, 100), wait(), heat(1000), wait()], peak) == [:in_band(3, 0, :open_wait)]
+  expect check([heat(999, 100), wait(), heat(1000), wait()], peak)
+    == [:in_band(3, 0, :open_wait), :in_band(3, 0, :ends_hot)]
 }
 
 test "temperatures between, above and below the bands are breaches" {
@@ -79,6 +82,16 @@ test "temperatures between, above and below the bands are breaches" {
     :uncovered(0, Span { from: 600, to: 1000 }),
     :uncovered(0, Span { from: 1100, to: 1200 }),
     :uncovered(1, Span { from: 1200, to: 1200 }),
+  ]
+}
+
+test "ending hot comes after every other breach of the last step" {
+  stages = timeline.plan(steps_of([heat(1000, 61)])).stages
+  expect find(stages, [peak, quartz]) == [
+    :in_band(0, 1, :too_fast),
+    :uncovered(0, Span { from: 20, to: 550 }),
+    :uncovered(0, Span { from: 600, to: 1000 }),
+    :in_band(0, 0, :ends_hot),
   ]
 }
 

@@ -18,10 +18,11 @@ pub fn write<E>(
 
   // There's a line for every stage and every breach.
   claim if succeeds {
-    emit.calls.size == heading_lines + planned.stages.size + summary_lines + found.size
+    emit.calls.size == heading_lines + verdict_at(planned) + 1 + found.size
   }
 
-  // The rows are in order, no minimum time is given as exact, and the verdict is right.
+  // The rows are in order, no minimum time is given as exact, a hot end is pointed out, and the
+  // verdict is right.
   claim before emit(line, _) {
     belongs_at(line, emit.calls.size - heading_lines, planned, material.bands)
   }
@@ -39,23 +40,35 @@ pub fn write<E>(
 
   emit("", print)
   emit(finish_line(planned), print)
+  if timeline.hot_end(planned.stages) is some(temperature) {
+    emit("Ends at {temperature} °C, and cooling from there isn't checked.", print)
+  }
+
   emit("", print)
   emit(verdict_line(found, material), print)
   for breach in found { emit(breach_line(breach, planned, material.bands), print) }
 }
 
 const heading_lines = 4
-const summary_lines = 4
 
 // Every line goes through here, since a claim can't name the calls of `print`.
 fn emit<E>(line: Str, print: fn(Str) fails E) { print(line) }
 
-// Whether the line tells the truth for its position, which counts from the first stage's row.
+// A line's position counts from the first stage's row.
+spec fn verdict_at(planned: Timeline) -> Int {
+  planned.stages.size + if timeline.hot_end(planned.stages) is none { 3 } else { 4 }
+}
+
+// Whether the line tells the truth for its position.
 spec fn belongs_at(line: Str, at: Int, planned: Timeline, bands: [Band]) -> Bool {
   if 0 <= at < planned.stages.size { return is_row_of(line, at, planned.stages[at]) }
+  if at == verdict_at(planned) {
+    return line.starts_with("No breaches") == breaches.keeps_limits(planned.stages, bands)
+  }
+
   match at - planned.stages.size {
     1 => is_finish_of(line, planned.finish)
-    3 => line.starts_with("No breaches") == breaches.keeps_limits(planned.stages, bands)
+    2 => is_end_of(line, planned.stages)
     else => true
   }
 }
@@ -71,6 +84,14 @@ spec fn is_finish_of(line: Str, finish: Elapsed) -> Bool {
     line.starts_with("Finishes after {time} at the earliest")
   } else {
     line == "Finishes after {time}."
+  }
+}
+
+spec fn is_end_of(line: Str, stages: [Stage]) -> Bool {
+  if stages.last() is some(stage) and stage.step.temperature > 20 {
+    line.starts_with("Ends at {stage.step.temperature} °C")
+  } else {
+    line.is_empty()
   }
 }
 
@@ -173,6 +194,10 @@ fn fault_words(fault: Fault, stage: Stage, band: Band, planned: Timeline) -> Tex
     :open_wait => {
       limit = band.max_minutes else panic("it broke a limit")
       "waits with no fixed length {in_band}, so it may pass the limit of {limit} min"
+    }
+    :ends_hot => {
+      limit = band.max_minutes else panic("it broke a limit")
+      "ends the firing {in_band}, so it may pass the limit of {limit} min"
     }
   }
 }

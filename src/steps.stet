@@ -7,7 +7,7 @@ pub const max_steps = 1_000_000
 
 pub type StepLimit = Int where 0 <= it <= max_steps
 
-// Where every firing starts.
+// Where every firing starts. One that ends above it ends hot.
 pub const room_temperature = 20
 
 pub data Place { program: ProgramNumber, segment: SegmentNumber }

@@ -55,6 +55,12 @@ pub fn Stage.seconds(self) -> StageSeconds {
   }
 }
 
+// The temperature that the firing leaves the load at, if that's above the room's.
+pub fn hot_end(stages: [Stage]) -> Celsius? {
+  temperature = (try stages.last()).step.temperature
+  if temperature > room_temperature { temperature } else { none }
+}
+
 pub data Timeline { stages: List<Stage>, finish: Elapsed } where stages.size <= max_steps
 
 pub fn plan(steps: [Step]) -> Timeline {
