@@ -224,6 +224,21 @@ test "one that ends at 21 °C does, even with a switch of gas" with scenarios {
   })
 }
 
+test "a misspelled material's row doesn't apply, and the report shows that" with scenarios {
+  rows = porcelain.replace("porcelain,quartz", "porcelian,quartz")
+  stdout = """
+    Finishes after 18:00:00.
+
+    Other materials, not checked: porcelian (1 band).
+    No breaches of the limits for porcelain (3 bands).
+
+    """
+  firing = program(1, [heat(1100, 120), heat(20)])
+  with_tool(() => {
+    expect summary([firing], rows, "porcelain") == CommandResult { stdout }
+  })
+}
+
 fn stopped(exit_code: u8, message: Str) -> CommandResult {
   CommandResult { exit_code, stderr: "furnace: {message}\n" }
 }
