@@ -406,7 +406,8 @@ test "the output and the exit code are the models'" (moves: Moves, drawn: Rules)
     expect outcome.stderr == ""
 
     lines = outcome.stdout.lines().map(line => line.words().list().join(" "))
-    expected = model_timeline(moves)
+    others = "Other materials, not checked: glass ({rules.size.with_noun("band")})."
+    expected = model_timeline(moves) + [others]
     verdict_at = 4 + expected.size
     expect lines[4..verdict_at] == expected
 
@@ -419,5 +420,59 @@ test "the output and the exit code are the models'" (moves: Moves, drawn: Rules)
     }
 
     expect lines[verdict_at] == "{count} of the limits for clay ({rules.size.with_noun("band")})."
+  })
+}
+
+// Only the first is the material that's fired. The look-alike has a Cyrillic letter.
+table Maker  | spelling: Str {
+  fired      | "clay"
+  misspelled | "caly"
+  look_alike | "cl\u{430}y"
+  graded     | "clay, grade 2"
+}
+
+table Padding | spaces: Str {
+  bare        | ""
+  spaced      | " \t"
+  pasted      | "\u{a0}\n"
+}
+
+data Entry { maker: Maker, padding: Padding, is_in_capitals: Bool, follows_blank_row: Bool }
+
+fn Entry.spelling(self) -> Text {
+  if @is_in_capitals { @maker.spelling.upper_ascii() } else { @maker.spelling }
+}
+
+test "every row is applied, or counted as another material's" (drawn: List<Entry>) with scenarios {
+  // The firing breaks every row once, so the breaches show which rows were applied.
+  var rows = "", applied = List<Text>(), others = List<Text>()
+  for at, entry in drawn {
+    if entry.follows_blank_row { rows.add(",,,,,,,\n") }
+    spaces = entry.padding.spaces
+    rows.add("\"{spaces}{entry.spelling()}{spaces}\",<{at}>,0,99,,0,,\n")
+    if entry.maker is :fired {
+      applied.push("0 {at} too_fast")
+    } else if drawn[..at].all(earlier => earlier.maker != entry.maker) {
+      count = drawn.count(other => other.maker == entry.maker)
+      others.push("{entry.spelling()} ({count.with_noun("band")})")
+    }
+  }
+
+  var expected: List<Text> = ["Finishes after 0:01:00.", ""]
+  if not others.is_empty() {
+    expected.push("Other materials, not checked: {others.join(", ")}.")
+  }
+
+  with_tool(() => {
+    outcome = summary([program(1, [heat(19, 60)])], rows, "clay")
+    if applied.is_empty() {
+      expect outcome == stopped(2, "limits.csv: there are no limits for \"clay\"")
+      return
+    }
+
+    lines = outcome.stdout.lines().map(line => "{line}")
+    expect lines[..expected.size] == expected
+    expect lines[expected.size].ends_with("for clay ({applied.size.with_noun("band")}).")
+    expect lines[expected.size + 1..].flat_map(line => notes_of(line)) == applied
   })
 }
