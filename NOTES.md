@@ -1,10 +1,7 @@
 # Notes
 
 ## Open questions
-- **Should a misspelled material be caught?** A row for "porcelian" is taken as another material's,
-  so its limits don't apply to porcelain, and a firing that breaks them exits with 0. Only the
-  report's count of bands shows that. The same goes for a look-alike letter from another alphabet.
-  Catching it would need a list of the materials that exist.
+None.
 
 ## Rules that must always hold
 1. The steps that I'm shown are the old reader's, in the same order and with the same values.
@@ -15,6 +12,8 @@
 5. An endless loop is refused. The command never hangs on one, or shows part of one as a firing.
 6. A damaged file, or a setting that nothing has set, is refused and never guessed at.
 7. A firing that leaves my load hot in a band with a time limit is never called within limits.
+8. Whenever I get a verdict, every row of my limits was either applied or is counted in the line of
+   other materials.
 
 ## Other rules
 - The packed format is the one in legacy/fprog.h.
@@ -43,6 +42,7 @@
   reported once, at the step that passes it.
 - The list of breaches is never cut short, and the limits file has no cap on its size.
 - A run checks one material against one file of limits. An option that's given twice is refused.
+- A row whose cells are all blank is skipped, and isn't counted as any material's.
 - A mistake in any row of the limits, or a column that's missing or unknown, refuses the whole file.
 - Case is ignored in the names of materials and gases. In a material's, so are invisible characters,
   the kind or amount of space between words, the kind of dash, curled quotes, and forms such as

@@ -55,6 +55,15 @@ them is a breach, so the highest band's top is the material's maximum.
 | `max_minutes` | The most time in it over the whole firing. A wait there is a breach, since it may overrun |
 | `gases` | Those allowed, separated by spaces, out of air, nitrogen, argon, oxygen and hydrogen |
 
+**A misspelled name is another material, whose rows don't apply.** The file can't tell a slip from a
+real material, so the verdict is given without those rows. The place to see that is this line, which
+comes straight before the verdict whenever the limits have other materials:
+
+    Other materials, not checked: porcelian (1 band), stoneware (2 bands).
+
+It names each of them once, in the order of their first rows and spelled as there, with its count of
+rows.
+
 Ramps run in whole seconds, and a ramp's time in a band is rounded up. That can add as much as a
 second for each ramp. So 70 degrees at 140 °C/h meets a limit of 30 minutes as one ramp, but as ramps
 of 1 and 69 degrees it's a second over.
@@ -87,8 +96,9 @@ end at the report's lines and the exit code.
 
 **Limits**
 - If the limits are accepted, each of the material's rows is one of its bands, with all of that row's
-  limits. Which spellings count as the same material, which rows are skipped as blank, and which
-  files are accepted, is only tested.
+  limits. Every other row is counted under its own material's name, and those counts and the bands
+  add up to the number of rows. Which spellings count as the same material, which rows are skipped as
+  blank, and which files are accepted, is only tested.
 - A ramp is reported as too fast for a band exactly when it passes through some part of that band
   faster than the band allows. Nothing but a ramp changes the temperature.
 - A step is reported for a band exactly when it's there in a gas that isn't allowed, waits where the
@@ -108,6 +118,8 @@ end at the report's lines and the exit code.
 - A row has the `>` of a minimum exactly when a wait comes before it, and the finish is given as "at
   the earliest" exactly when the firing has a wait.
 - The line after the finish gives the last step's temperature exactly when that's above 20 °C.
+- If there are other materials, the line before the verdict has an entry for each. The entries' words
+  and their order are only tested.
 - The report says "No breaches" exactly when the firing is within limits. Once the options are
   accepted, exit code 0 means that it is, and 1 that it isn't. That a good file gets as far as a
   verdict is only tested, since it also depends on the old reader.

@@ -239,6 +239,38 @@ test "a misspelled material's row doesn't apply, and the report shows that" with
   })
 }
 
+test "each other material is named once, as in its first row" with scenarios {
+  rows = """
+    \u{20}Stoneware ,low,0,600,100,100,,
+    alumina 96,all,0,1600,300,300,,
+    alumina 99,all,0,1700,200,200,600,
+    ,,,,,,,
+    STONEWARE,high,600,1300,150,150,,
+    Alumina 96,binder,200,500,60,,,
+    """
+  stdout = """
+    Finishes after 10:30:00.
+    Ends at 1280 °C, and cooling from there isn't checked.
+
+    Other materials, not checked: Stoneware (2 bands), alumina 99 (1 band).
+    1 breach of the limits for alumina 96 (2 bands).
+      step 1 (program 1, segment 1): heats at 120 °C/h in binder (200 to 500 °C), where the limit is 60 °C/h
+
+    """
+  firing = program(1, [heat(1280, 120)])
+  with_tool(() => {
+    expect summary([firing], rows, "alumina 96") == CommandResult { exit_code: 1, stdout }
+  })
+}
+
+test "another material's name is made safe to print" with scenarios {
+  rows = "{greenware}\n\"a\nNo breaches\x1b\",all,0,9,,,,"
+  with_tool(() => {
+    expect summary([program(1, [])], rows, "greenware").stdout.lines()[2]
+      == "Other materials, not checked: a\u{fffd}No breaches\u{fffd} (1 band)."
+  })
+}
+
 fn stopped(exit_code: u8, message: Str) -> CommandResult {
   CommandResult { exit_code, stderr: "furnace: {message}\n" }
 }

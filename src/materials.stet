@@ -19,7 +19,10 @@ pub data Band {
 
 pub fn Band.allows(self, gas: Gas) -> Bool { @gases?.has(gas) else true }
 
-pub data Material { name: Text, bands: List<Band> }
+// `others` has the rest of the file's materials, in the order of their first rows.
+pub data Material { name: Text, bands: List<Band>, others: List<OtherMaterial> }
+
+pub data OtherMaterial { name: Text, row_count: Size }
 
 data Row {
   material: Text,
@@ -68,6 +71,13 @@ pub fn read(text: Str, name: Str) -> Material {
     read_rows(text) returns rows and are_bands_of(rows, key_of(name), result.bands)
   }
 
+  // Every other row is counted under its own material's name, so none is dropped in silence.
+  claim if succeeds {
+    read_rows(text) returns rows
+      and are_others_of(rows, key_of(name), result.others)
+      and result.bands.size + result.others.sum(other => other.row_count) == rows.size
+  }
+
   rows = read_rows(text) catch e {
     fail match e {
       BadLimits(bad) => bad
@@ -76,17 +86,17 @@ pub fn read(text: Str, name: Str) -> Material {
     }
   }
 
-  bands = bands_of(rows, key_of(name))
+  key = key_of(name)
+  bands = bands_of(rows, key)
   if bands.is_empty() {
     fail BadLimits { message: "there are no limits for \"{name}\"" }
   }
 
-  Material { name, bands }
+  Material { name, bands, others: others_of(rows, key) }
 }
 
-// A row whose name doesn't match is silently another material's. So case is ignored, and so are
-// invisible characters and the way that the name is typeset, which are easy to miss in a
-// spreadsheet.
+// A row whose name doesn't match is another material's. So case is ignored, and so are invisible
+// characters and the way that the name is typeset, which are easy to miss in a spreadsheet.
 fn key_of(name: Str) -> Text {
   var plain = ""
   for char in unicode.nfkc(name).chars {
@@ -141,6 +151,40 @@ fn bands_of(rows: [FiledRow], key: Str) -> List<Band> {
   }
 
   bands
+}
+
+// Whether the entry counts the rows that have this key, and is spelled as the first of them is.
+spec fn is_entry_for(rows: [FiledRow], key: Str, other: OtherMaterial) -> Bool {
+  rows.first_where(filed => filed.key == key) is some(first)
+    and other.name == unicode.trim(first.row.material)
+    and other.row_count == rows.count(filed => filed.key == key)
+}
+
+spec fn are_others_of(rows: [FiledRow], key: Str, others: [OtherMaterial]) -> Bool {
+  every filed in rows {
+    filed.key == key or any other in others { is_entry_for(rows, filed.key, other) }
+  }
+}
+
+fn others_of(rows: [FiledRow], key: Str) -> List<OtherMaterial> {
+  claim are_others_of(rows, key, result)
+  claim result.sum(other => other.row_count) + rows.count(filed => filed.key == key) == rows.size
+
+  var others = Map<Text, OtherMaterial>()
+  for at, filed in rows {
+    invariant not others.has(key)
+    invariant every earlier in rows[..at] { earlier.key == key or others.has(earlier.key) }
+    invariant every other_key, other in others { is_entry_for(rows[..at], other_key, other) }
+    invariant others.values().sum(other => other.row_count)
+        + rows[..at].count(earlier => earlier.key == key)
+      == at
+
+    if filed.key == key { continue }
+    name = unicode.trim(filed.row.material)
+    others.get_or_insert(filed.key, OtherMaterial { name, row_count: 0 }).row_count += 1
+  }
+
+  others.values()
 }
 
 // A column that was silently skipped would look like a limit that had been checked.

@@ -2,7 +2,7 @@
 import printf
 import ./breaches { Breach, Fault, Span }
 import ./firings { Firing }
-import ./materials { Band, Material }
+import ./materials { Band, Material, OtherMaterial }
 import ./timeline { Elapsed, Stage, Timeline, clock }
 
 pub fn write<E>(
@@ -18,13 +18,13 @@ pub fn write<E>(
 
   // There's a line for every stage and every breach.
   claim if succeeds {
-    emit.calls.size == heading_lines + verdict_at(planned) + 1 + found.size
+    emit.calls.size == heading_lines + verdict_at(planned, material) + 1 + found.size
   }
 
   // The rows are in order, no minimum time is given as exact, a hot end is pointed out, and the
-  // verdict is right.
+  // verdict is right and comes straight after any other materials.
   claim before emit(line, _) {
-    belongs_at(line, emit.calls.size - heading_lines, planned, material.bands)
+    belongs_at(line, emit.calls.size - heading_lines, planned, material)
   }
 
   steps = firing.steps.size.with_noun("step", "steps")
@@ -45,6 +45,7 @@ pub fn write<E>(
   }
 
   emit("", print)
+  if not material.others.is_empty() { emit(others_line(material.others), print) }
   emit(verdict_line(found, material), print)
   for breach in found { emit(breach_line(breach, planned, material.bands), print) }
 }
@@ -55,15 +56,20 @@ const heading_lines = 4
 fn emit<E>(line: Str, print: fn(Str) fails E) { print(line) }
 
 // A line's position counts from the first stage's row.
-spec fn verdict_at(planned: Timeline) -> Int {
-  planned.stages.size + if timeline.hot_end(planned.stages) is none { 3 } else { 4 }
+spec fn verdict_at(planned: Timeline, material: Material) -> Int {
+  finish_lines = if timeline.hot_end(planned.stages) is none { 3 } else { 4 }
+  planned.stages.size + finish_lines + if material.others.is_empty() { 0 } else { 1 }
 }
 
 // Whether the line tells the truth for its position.
-spec fn belongs_at(line: Str, at: Int, planned: Timeline, bands: [Band]) -> Bool {
+spec fn belongs_at(line: Str, at: Int, planned: Timeline, material: Material) -> Bool {
   if 0 <= at < planned.stages.size { return is_row_of(line, at, planned.stages[at]) }
-  if at == verdict_at(planned) {
-    return line.starts_with("No breaches") == breaches.keeps_limits(planned.stages, bands)
+  if at == verdict_at(planned, material) {
+    return line.starts_with("No breaches") == breaches.keeps_limits(planned.stages, material.bands)
+  }
+
+  if at == verdict_at(planned, material) - 1 and not material.others.is_empty() {
+    return every other in material.others { line.contains(other_words(other)) }
   }
 
   match at - planned.stages.size {
@@ -93,6 +99,16 @@ spec fn is_end_of(line: Str, stages: [Stage]) -> Bool {
   } else {
     line.is_empty()
   }
+}
+
+fn others_line(others: [OtherMaterial]) -> Text {
+  claim every other in others { result.contains(other_words(other)) }
+
+  "Other materials, not checked: {others.map(other => other_words(other)).join(", ")}."
+}
+
+fn other_words(other: OtherMaterial) -> Text {
+  "{printf.replace_control_chars(other.name)} ({other.row_count.with_noun("band", "bands")})"
 }
 
 fn verdict_line(found: [Breach], material: Material) -> Text {

@@ -1,5 +1,5 @@
 #!/bin/sh
-# Runs the longest firing, two that are too long, and the longest chain of links.
+# Runs the longest firing, two that are too long, the longest chain of links, and a long file of limits.
 set -eu
 root=$(dirname "$0")/..
 
@@ -23,3 +23,8 @@ test "$(grep -c 'ramp at 1 ' out)" = 1000000
 expect 2 3 'past 1,000,000 steps'
 expect 3 3 'past 1,000,000 steps'
 expect 4 0 "Finishes after $((253 * (2 * 252 - 1))):00:00."
+
+# The line of other materials is never cut short.
+seq 200000 | sed 's/.*/grade &,all,0,9,,,,/' >> limits.csv
+expect 255 0 'grade 199999 (1 band), grade 200000 (1 band).'
+test "$(grep '^Other materials' out | tr -cd '(' | wc -c)" -eq 200000
