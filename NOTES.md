@@ -1,7 +1,9 @@
 # Notes
 
 ## Open questions
-None.
+- **Should a line break in a band's name be refused?** A quoted cell may span lines, as in any CSV. So
+  if a stray quote opens one band's name and another closes a later one's, those lines are one row
+  with a long name and the last line's limits. Only the report's count of bands shows that.
 
 ## Rules that must always hold
 1. The steps that I'm shown are the old reader's, in the same order and with the same values.
