@@ -1,9 +1,10 @@
 # Notes
 
 ## Open questions
-- **Should a line break in a band's name be refused?** A quoted cell may span lines, as in any CSV. So
-  if a stray quote opens one band's name and another closes a later one's, those lines are one row
-  with a long name and the last line's limits. Only the report's count of bands shows that.
+- **Should a row that only asks for a soak count as covering its temperatures?** It does, as a row
+  with no limits at all always has. Filling in a row's soak changes no other breach, but a new row is
+  a new band. So one that reaches above the others raises the material's maximum, and a firing that
+  goes there no longer gets "no band covers".
 
 ## Rules that must always hold
 1. The steps that I'm shown are the old reader's, in the same order and with the same values.
@@ -16,6 +17,10 @@
 7. A firing that leaves my load hot in a band with a time limit is never called within limits.
 8. Whenever I get a verdict, every row of my limits was either applied or is counted in the line of
    other materials.
+9. A firing is never called within limits unless it gives my load every soak that the material needs,
+   however short its waits turn out to be.
+10. A soak is never shown as longer than the load is sure to get.
+11. Asking for a soak never removes or changes another breach.
 
 ## Other rules
 - The packed format is the one in legacy/fprog.h.
@@ -26,8 +31,8 @@
   never run.
 - A firing of more than 1,000,000 steps is refused as too long.
 - A repeat's count is of the passes after the first. Repeats may nest or overlap.
-- Ramps run in whole seconds, so a ramp's time, and its time in each band, is rounded up. A gas
-  switch takes no time. A wait stays at the temperature that it began at.
+- Ramps run in whole seconds, so a ramp's time, and its time toward each band's limit, is rounded up.
+  A gas switch takes no time. A wait stays at the temperature that it began at.
 - Damage anywhere in the file refuses every program in it. A loop, a broken link or an unset setting
   only refuses the firings that reach it. A program with no segments is a firing with no steps.
 - A file that's larger than the format allows is refused as damaged, without being read to its end.
@@ -46,6 +51,16 @@
 - A run checks one material against one file of limits. An option that's given twice is refused.
 - A row whose cells are all blank is skipped, and isn't counted as any material's.
 - A mistake in any row of the limits, or a column that's missing or unknown, refuses the whole file.
+  Only `min_soak_minutes` and `soak_before_c` may be left out.
+- A line break in the name of a band or a material is such a mistake, even at the name's start or end.
+  That means a line feed or a carriage return. Unicode's other separators count as spaces.
 - Case is ignored in the names of materials and gases. In a material's, so are invisible characters,
   the kind or amount of space between words, the kind of dash, curled quotes, and forms such as
   subscripts and full-width letters (Al₂O₃ is Al2O3). Any other spelling is another material.
+- A soak is one unbroken stretch in a band, edges included, in a gas that the band's own row allows.
+  Each ramp's time toward it is rounded down, and a wait counts as no time. A band whose longest soak
+  is shorter than its `min_soak_minutes` gives one breach, after all the others.
+- A hold of 0 minutes, or a ramp with less than a second in the band, adds no time. So it's never the
+  step that a soak is shown from, and it only ends a soak if it leaves the band.
+- With `soak_before_c`, nothing counts once the firing has been above it, not even a wait toward "at
+  least". A firing starts at 20 °C, so one below 20 has been passed from the start.
