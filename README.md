@@ -62,7 +62,8 @@ comes straight before the verdict whenever the limits have other materials:
     Other materials, not checked: porcelian (1 band), stoneware (2 bands).
 
 It names each of them once, in the order of their first rows and spelled as there, with its count of
-rows.
+rows. A line break in the name of a material or a band refuses the limits, since stray quotes may have
+joined several rows into one.
 
 Ramps run in whole seconds, and a ramp's time in a band is rounded up. That can add as much as a
 second for each ramp. So 70 degrees at 140 °C/h meets a limit of 30 minutes as one ramp, but as ramps

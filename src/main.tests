@@ -102,7 +102,7 @@ test "a breach names the segment that has to change, after a link and on each pa
 
 test "a name can't add a line to the report, or send an escape to the terminal" with scenarios {
   with_tool(() => {
-    write_file("limits.csv", "{limits.lines()[0]}\nclay,\"a\nNo breaches\x1b\",0,999,,0,,")
+    write_file("limits.csv", "{limits.lines()[0]}\nclay,\"a\x0bNo breaches\x1b\",0,999,,0,,")
     stdout = run_command("kiln.fp 1 --limits limits.csv --material clay\x1b").stdout
     expect stdout.contains("1 breach of the limits for clay\u{fffd} (1 band).")
     expect stdout.contains(" in a\u{fffd}No breaches\u{fffd} (0 to 999 °C)")
@@ -264,7 +264,7 @@ test "each other material is named once, as in its first row" with scenarios {
 }
 
 test "another material's name is made safe to print" with scenarios {
-  rows = "{greenware}\n\"a\nNo breaches\x1b\",all,0,9,,,,"
+  rows = "{greenware}\n\"a\x0bNo breaches\x1b\",all,0,9,,,,"
   with_tool(() => {
     expect summary([program(1, [])], rows, "greenware").stdout.lines()[2]
       == "Other materials, not checked: a\u{fffd}No breaches\u{fffd} (1 band)."
@@ -273,6 +273,14 @@ test "another material's name is made safe to print" with scenarios {
 
 fn stopped(exit_code: u8, message: Str) -> CommandResult {
   CommandResult { exit_code, stderr: "furnace: {message}\n" }
+}
+
+test "stray quotes that join two lines of the limits refuse them" with scenarios {
+  rows = porcelain.replace("quartz", "\"quartz").replace("body", "body\"")
+  with_tool(() => {
+    expect summary([program(1, [])], rows, "porcelain")
+      == stopped(2, "limits.csv: line 3: the band's name has a line break")
+  })
 }
 
 test "a firing that's refused prints no timeline" with scenarios {
@@ -466,7 +474,7 @@ table Maker  | spelling: Str {
 table Padding | spaces: Str {
   bare        | ""
   spaced      | " \t"
-  pasted      | "\u{a0}\n"
+  pasted      | "\u{a0}\u{2028}"
 }
 
 data Entry { maker: Maker, padding: Padding, is_in_capitals: Bool, follows_blank_row: Bool }

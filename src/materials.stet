@@ -202,6 +202,12 @@ fn check_columns(names: [Text]) {
 fn Row.to_band(self) -> Band {
   claim if succeeds { is_band_of(self, result) }
 
+  // Two stray quotes make one row of all the lines between them, and those lines' limits are lost.
+  if has_line_break(@material) or has_line_break(@band) {
+    column = if has_line_break(@material) { "material" } else { "band" }
+    fail BadLimits { message: "the {column}'s name has a line break" }
+  }
+
   if key_of(@material).is_empty() or @band.is_empty() {
     fail BadLimits { message: "the material and the band both need a name" }
   }
@@ -222,6 +228,8 @@ fn Row.to_band(self) -> Band {
     },
   }
 }
+
+fn has_line_break(name: Str) -> Bool { name.has('\n') or name.has('\r') }
 
 fn read_gases(names: [Str]) -> List<Gas> {
   claim if succeeds { are_named(result, names) }

@@ -38,7 +38,7 @@ test "a character that can't be seen doesn't hide a row from its material" {
 }
 
 test "nor does the kind of space between a name's words" {
-  name = each("red  clay", "red\u{a0}clay", "red\tclay", "\"red\nclay\"")
+  name = each("red  clay", "red\u{a0}clay", "red\tclay", "red\u{2028}clay")
   expect read(
     "{header}\nred clay,a,0,9,,,,\n{name},b,0,9,1,,,\nredclay,c,0,9,,,,",
     "red clay",
@@ -78,7 +78,8 @@ test "no dash, space or unseen character in Unicode splits a material in two" {
     ("Format", ""),
     ("Default_Ignorable_Code_Point", ""),
   )
-  expect chars_with(property).filter(char => not is_one_material("a{plain}b", "a{char}b")) == []
+  chars = chars_with(property).filter(char => char is not '\n' | '\r')  // Those two are refused.
+  expect chars.filter(char => not is_one_material("a{plain}b", "a{char}b")) == []
 }
 
 test "nor does a curled quote, a minus sign, or another form of any letter or number" {
@@ -110,6 +111,15 @@ test "a mistake in any material's row is refused" {
   expect complaint("{header}\nglass,a,0,9,{each("-1", "1.5", "fast")},,,")
     .contains("max_heating_c_per_h")
   expect complaint("{header}\nglass,a,0,9").contains("line 2")
+}
+
+test "a line break anywhere in a name is refused, in any material's row" {
+  line_break = each("\n", "\r\n", "\r")
+  name = each("cl{line_break}ay", "{line_break}clay", "clay{line_break}", "{line_break}")
+  expect complaint("{header}\nclay,a,0,9,,,,\n\"{name}\",a,0,9,,,,")
+    == "line 3: the material's name has a line break"
+  expect complaint("{header}\nclay,a,0,9,,,,\n{each("clay", "glass")},\"{name}\",0,9,,,,")
+    == "line 3: the band's name has a line break"
 }
 
 test "a row with anything in it is never skipped as blank" {
