@@ -6,6 +6,11 @@ import ./programs { Celsius, Gas }
 
 pub type Limit = Int where it >= 0
 
+pub type SoakMinutes = Int where it >= 1
+
+// One unbroken stretch in a band, which has to come before the firing is first above `before` °C.
+pub data SoakNeed { minutes: SoakMinutes, before: Int? = none }
+
 // A limit that's none doesn't apply. Bands may overlap, and then each of them applies.
 pub data Band {
   name: Text,

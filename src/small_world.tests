@@ -88,6 +88,68 @@ pub fn model(moves: Moves, rules: [Rule]) -> Set<Text> {
   noted
 }
 
+pub type Needed = Int where 1 <= it <= 6
+pub type Margin = Int where 0 <= it <= 2
+
+// A rule's soak has to come before the firing is more than `margin` degrees above the rule's top.
+pub data Need { minutes: Needed, margin: Margin? }
+
+pub fn Need.before(self, rule: Rule) -> Int? { rule.from + rule.width + (try @margin) }
+
+// What happens to the load, as one rule sees it.
+type Happening = second | waiting | interruption
+data Mark { step: Int, happening: Happening }
+
+// Walks the firing half a degree at a time, and marks each second and each wait that counts.
+fn marks_of(moves: Moves, rule: Rule, need: Need) -> List<Mark> {
+  var marks = List<Mark>(), now = 40, atmosphere = Gas.air
+  for at, move in moves {
+    step = at + 1
+    if move is :switch_to(chosen) { atmosphere = chosen }
+    target = if move is :ramp(near, _) { near * 2 } else { now }
+    var degrees = 0, seconds = 0
+    loop {
+      if need.before(rule) is some(top) and now > top * 2 { return marks }
+      is_inside = rule.from * 2 <= now <= (rule.from + rule.width) * 2
+      if not is_inside or (rule.gas else atmosphere) != atmosphere {
+        marks.push(Mark { step, happening: :interruption })
+      } else if move is :pause {
+        marks.push(Mark { step, happening: :waiting })
+      } else if move is :stay(minutes) {
+        marks.grow_by(minutes * 60, Mark { step, happening: :second })
+      } else if move is :ramp(_, pace) and now % 2 == 1 {
+        degrees += 1
+        while (seconds + 1) * pace <= degrees * 3600 {
+          seconds += 1
+          marks.push(Mark { step, happening: :second })
+        }
+      }
+
+      if now == target { break }
+      now += (target - now).sign()
+    }
+  }
+
+  marks
+}
+
+pub data ModelSoak { step: Int, seconds: Int, is_minimum: Bool }
+
+// The longest soak, as the report should show it.
+pub fn model_soak(moves: Moves, rule: Rule, need: Need) -> ModelSoak? {
+  marks = marks_of(moves, rule, need)
+  var soaks = List<ModelSoak>()
+  for stretch in marks.split_where(mark => mark.happening is :interruption) {
+    soaks.push(ModelSoak {
+      step: (stretch.first() else continue).step,
+      seconds: stretch.count(mark => mark.happening is :second),
+      is_minimum: marks.any(mark => mark.happening is :waiting),
+    })
+  }
+
+  soaks.min_by(soak => (-soak.seconds, soak.step))
+}
+
 pub fn segments_of(moves: Moves) -> List<Segment> {
   moves.map(move => match move {
     :ramp(target, pace) => heat(target, pace)
