@@ -1,6 +1,7 @@
 // Checks a planned firing against a material's bands.
 import ./materials { Band, Limit }
 import ./programs { Celsius, Gas }
+import ./soaks
 import ./timeline { Stage, StageSeconds, ramp_seconds }
 
 pub type Fault =
@@ -13,7 +14,10 @@ pub type Fault =
 pub data Span { from: Celsius, to: Celsius }
 
 // `stage` and `band` are positions in the lists that were checked.
-pub type Breach = in_band(stage: Size, band: Size, Fault) | uncovered(stage: Size, Span)
+pub type Breach =
+  | in_band(stage: Size, band: Size, Fault)
+  | uncovered(stage: Size, Span)
+  | no_soak(band: Size)
 
 // Whether the stage goes between `degree` and the one above it, in the band, faster than it allows.
 spec fn rushes_through(stage: Stage, band: Band, degree: Int) -> Bool {
@@ -143,7 +147,7 @@ proof fn gas_is_allowed(stage: Stage, bands: [Band]) {
   prove reaches(stage, 2 * stage.step.temperature + (stage.from - stage.step.temperature).sign())
 }
 
-// Returns every breach, in the order of the stages, with those for ending hot last.
+// Returns every breach, in the order of the stages, then those for ending hot, and then for soaks.
 pub fn find(stages: [Stage], bands: [Band]) -> List<Breach> {
   // A stage is reported for a band exactly when it breaks that band's limit.
   claim every at in 0..stages.size {
@@ -199,7 +203,16 @@ pub fn find(stages: [Stage], bands: [Band]) -> List<Breach> {
     if found.is_empty() { overstays[index] is none and not overruns(stages, band) }
   }
 
-  found + end_breaches(stages, bands)
+  found + end_breaches(stages, bands) + soak_breaches(stages, bands)
+}
+
+fn soak_breaches(stages: [Stage], bands: [Band]) -> List<Breach> {
+  var found = List<Breach>()
+  for index, band in bands {
+    if not soaks.is_met(stages, band) { found.push(:no_soak(index)) }
+  }
+
+  found
 }
 
 // Nothing fixes how long a hot load stays where it's left, so it may pass any time limit there.

@@ -1,4 +1,5 @@
 import ./fixtures { gas, heat, hold, steps_of, wait }
+import ./materials { SoakNeed }
 import ./programs { Segment }
 import ./small_world { Moves, Rule, model, segments_of }
 import ./timeline
@@ -95,6 +96,22 @@ test "ending hot comes after every other breach of the last step" {
   ]
 }
 
+test "a soak that's a second short is a breach, even if a wait might make it up" {
+  wax = Band { name: "wax", from: 300, to: 370, soak: SoakNeed { minutes: 60 } }
+  expect check([heat(370, 70)], wax) == []
+  expect check([heat(301, 70), heat(370), wait()], wax) == [:no_soak(0)]
+  expect check([], wax) == [:no_soak(0)]
+  expect check([heat(370, 1)], Band { ..wax, soak: SoakNeed { minutes: Int.max_value() } })
+    == [:no_soak(0)]
+}
+
+test "missed soaks come after ending hot, in the order of the bands" {
+  soak = SoakNeed { minutes: 60 }
+  bands = [Band { ..peak, soak }, Band { ..anywhere, soak }, Band { ..quartz, soak }]
+  expect find(timeline.plan(steps_of([heat(1000, 61)])).stages, bands)
+    == [:in_band(0, 2, :too_fast), :in_band(0, 0, :ends_hot), :no_soak(0), :no_soak(2)]
+}
+
 test "a band for every degree is checked within the time limit" {
   bands = List.filled_by(65_535, from => Band { name: "one degree", from, to: from + 1 })
   stages = timeline.plan(steps_of([heat(65_535, 60), heat(0), :repeat(1, 49)])).stages
@@ -120,6 +137,7 @@ test "the breaches are those of a walk through each degree" (moves: Moves, rules
         if span.from == span.to { noted.push("{at} uncovered {span.from * 2}") }
         for degree in span.from..span.to { noted.push("{at} uncovered {degree * 2 + 1}") }
       }
+      :no_soak(index) => noted.push("{index} no_soak")
     }
   }
 

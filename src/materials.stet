@@ -20,6 +20,7 @@ pub data Band {
   max_cooling: Limit? = none,
   max_minutes: Limit? = none,  // in the band, over the whole firing
   gases: List<Gas>? = none,
+  soak: SoakNeed? = none,
 } where from < to
 
 pub fn Band.allows(self, gas: Gas) -> Bool { @gases?.has(gas) else true }
@@ -38,9 +39,13 @@ data Row {
   max_cooling_c_per_h: Limit?,
   max_minutes: Limit?,
   gases: Text?,
+  min_soak_minutes: SoakMinutes?,
+  soak_before_c: Int?,
 }
 
 Row is csv.Csv
+
+const optional_columns = ["min_soak_minutes", "soak_before_c"]
 
 pub data BadLimits { message: Text }
 
@@ -56,6 +61,8 @@ spec fn is_band_of(row: Row, band: Band) -> Bool {
     and band.max_heating == row.max_heating_c_per_h
     and band.max_cooling == row.max_cooling_c_per_h
     and band.max_minutes == row.max_minutes
+    and band.soak?.minutes == row.min_soak_minutes
+    and band.soak?.before == row.soak_before_c
     and if row.gases is some(names) and not names.is_blank() {
       band.gases is some(gases) and are_named(gases, names.words().list())
     } else {
@@ -134,7 +141,11 @@ fn read_rows(text: Str) -> List<FiledRow> {
   check_columns(reader.names)
   while reader.next() {
     if reader.row.all(cell => cell.is_blank()) { continue }
-    row = reader.decode<Row>(csv.RecordOptions { trim_cells: true })
+    row = reader.decode<Row>(csv.RecordOptions {
+      allow_missing: optional_columns,
+      trim_cells: true,
+    })
+
     rows.push(FiledRow { line: reader.line, key: key_of(row.material), row })
   }
 
@@ -199,7 +210,8 @@ fn check_columns(names: [Text]) {
     fail BadLimits { message: "the column \"{unknown}\" isn't one of {known.join(", ")}" }
   }
 
-  if known.first_where(name => not names.has(name)) is some(missing) {
+  required = known.filter(name => not optional_columns.has(name))
+  if required.first_where(name => not names.has(name)) is some(missing) {
     fail BadLimits { message: "the column \"{missing}\" is missing" }
   }
 }
@@ -231,7 +243,25 @@ fn Row.to_band(self) -> Band {
     } else {
       none
     },
+    soak: @soak_need(),
   }
+}
+
+fn Row.soak_need(self) -> SoakNeed? {
+  minutes = @min_soak_minutes else {
+    if @soak_before_c is none { return none }
+    fail BadLimits { message: "soak_before_c needs a min_soak_minutes" }
+  }
+
+  if @max_minutes is some(most) and minutes > most {
+    fail BadLimits { message: "min_soak_minutes can't be more than max_minutes" }
+  }
+
+  if @soak_before_c is some(before) and before < @to_c {
+    fail BadLimits { message: "soak_before_c can't be below to_c" }
+  }
+
+  SoakNeed { minutes, before: @soak_before_c }
 }
 
 fn has_line_break(name: Str) -> Bool { name.has('\n') or name.has('\r') }

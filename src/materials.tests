@@ -134,6 +134,42 @@ test "a column can't be missing, unknown or given twice" {
   expect complaint("{header},{each("gases", " gases")}\nclay,a,0,9,,,,,air").contains("line 1")
 }
 
+const soak_header = "{header},min_soak_minutes,soak_before_c"
+
+fn soak_in(text: Str) -> SoakNeed? { read(text, "clay").bands[0].soak }
+
+test "a soak can be as long as the band's time limit, and end at its top or anywhere above" {
+  (minutes, before) = (each(1, 60), each(9, 70_000))
+  expect soak_in("{soak_header}\nclay,a,0,9,,,60,, {minutes} , {before} ")
+    == SoakNeed { minutes, before }
+}
+
+test "either of the soak's columns may be blank or left out" {
+  expect soak_in("{soak_header}\nclay,a,0,9,,,,, , ") is none
+  expect soak_in("{soak_header}\nclay,a,0,9,,,,,5,") == SoakNeed { minutes: 5 }
+  expect soak_in(" min_soak_minutes ,{header}\n5,clay,a,0,9,,,,") == SoakNeed { minutes: 5 }
+  expect soak_in("{header},soak_before_c\nclay,a,0,9,,,,,") is none
+  expect complaint("{header},soak_before_c\nclay,a,0,9,,,,,9")
+    == "line 2: soak_before_c needs a min_soak_minutes"
+}
+
+test "a mistake in any material's soak is refused, with its column and line" {
+  (cells, column) = each(
+    ("0,", "min_soak_minutes"),
+    ("-1,", "min_soak_minutes"),
+    ("1.5,", "min_soak_minutes"),
+    ("long,", "min_soak_minutes"),
+    ("61,", "min_soak_minutes"),
+    (",9", "soak_before_c"),
+    ("5,8", "soak_before_c"),
+    ("5,-9", "soak_before_c"),
+    ("5,9.5", "soak_before_c"),
+    ("5,hot", "soak_before_c"),
+  )
+  said = complaint("{soak_header}\nclay,a,0,9,,,,,,\n{each("clay", "glass")},b,0,9,,,60,,{cells}")
+  expect said.contains(column) and said.contains("line 3")
+}
+
 test "a material with no rows is refused" {
   expect complaint("{header}\nglass,a,0,9,,,,") == "there are no limits for \"clay\""
   expect complaint("") == "the column \"material\" is missing"

@@ -2,7 +2,7 @@
 import printf
 import ./breaches { Breach, Fault, Span }
 import ./firings { Firing }
-import ./materials { Band, Material, OtherMaterial }
+import ./materials { Band, Material, OtherMaterial, SoakNeed }
 import ./timeline { Elapsed, Stage, Timeline, clock }
 
 pub fn write<E>(
@@ -169,20 +169,40 @@ fn finish_line(planned: Timeline) -> Text {
 }
 
 fn breach_line(breach: Breach, planned: Timeline, bands: [Band]) -> Text {
-  at = match breach {
-    :in_band(position, _, _) | :uncovered(position, _) => position
-  }
-
-  stage = planned.stages.get(at) else panic("the breach was found in this timeline")
-  words = match breach {
-    :in_band(_, index, fault) => {
-      band = bands.get(index) else panic("the breach was found in these bands")
-      fault_words(fault, stage, band, planned)
+  match breach {
+    :in_band(at, index, fault) => {
+      stage = stage_at(planned, at)
+      step_line(at, stage, fault_words(fault, stage, band_at(bands, index), planned))
     }
-    :uncovered(_, span) => "no band covers {span_words(span)}"
+    :uncovered(at, span) =>
+      step_line(at, stage_at(planned, at), "no band covers {span_words(span)}")
+    :no_soak(index) => {
+      band = band_at(bands, index)
+      need = band.soak else panic("it needed a soak")
+      "  whole firing: plans no soak of {need.minutes} min in {soak_place(band, need)}"
+    }
   }
+}
 
+fn stage_at(planned: Timeline, at: Size) -> Stage {
+  planned.stages.get(at) else panic("the breach was found in this timeline")
+}
+
+fn band_at(bands: [Band], index: Size) -> read Band {
+  bands.get(index) else panic("the breach was found in these bands")
+}
+
+fn step_line(at: Size, stage: Stage, words: Str) -> Text {
   "  step {at + 1} ({stage.step.place}): {words}"
+}
+
+fn band_words(band: Band) -> Text {
+  "{printf.replace_control_chars(band.name)} ({band.from} to {band.to} °C)"
+}
+
+fn soak_place(band: Band, need: SoakNeed) -> Text {
+  before = need.before else return band_words(band)
+  "{band_words(band)} before passing {before} °C"
 }
 
 fn span_words(span: Span) -> Text {
@@ -190,7 +210,7 @@ fn span_words(span: Span) -> Text {
 }
 
 fn fault_words(fault: Fault, stage: Stage, band: Band, planned: Timeline) -> Text {
-  in_band = "in {printf.replace_control_chars(band.name)} ({band.from} to {band.to} °C)"
+  in_band = "in {band_words(band)}"
   match fault {
     :too_fast => {
       :ramp(rate) = stage.step.action else panic("only a ramp can be too fast")

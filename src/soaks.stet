@@ -8,6 +8,12 @@ pub data Soak { first: Size, seconds: Size }
 // `has_wait` is about all of the band's soaks that count, and not just the longest.
 pub data Soaks { longest: Soak?, has_wait: Bool }
 
+// A wait may turn out to take no time, so it never makes up for a soak that's too short.
+pub fn is_met(stages: [Stage], band: Band) -> Bool {
+  need = band.soak else return true
+  measure(stages, band, need).longest is some(soak) and soak.seconds / 60 >= need.minutes
+}
+
 pub fn measure(stages: [Stage], band: Band, need: SoakNeed) -> Soaks {
   var longest: Soak? = none, current: Soak? = none, has_wait = false
   for at, stage in stages {
