@@ -3,6 +3,7 @@ import printf
 import ./breaches { Breach, Fault, Span }
 import ./firings { Firing }
 import ./materials { Band, Material, OtherMaterial, SoakNeed }
+import ./soaks
 import ./timeline { Elapsed, Stage, Timeline, clock }
 
 pub fn write<E>(
@@ -45,6 +46,10 @@ pub fn write<E>(
   }
 
   emit("", print)
+  for band in material.bands {
+    if band.soak is some(need) { emit(soak_line(planned.stages, band, need), print) }
+  }
+
   if not material.others.is_empty() { emit(others_line(material.others), print) }
   emit(verdict_line(found, material), print)
   for breach in found { emit(breach_line(breach, planned, material.bands), print) }
@@ -99,6 +104,17 @@ spec fn is_end_of(line: Str, stages: [Stage]) -> Bool {
   } else {
     line.is_empty()
   }
+}
+
+fn soak_line(stages: [Stage], band: Band, need: SoakNeed) -> Text {
+  measured = soaks.measure(stages, band, need)
+  caveat = if measured.has_wait { "at least " } else { "" }
+  longest = match measured.longest {
+    some(soak) => "{caveat}{clock(soak.seconds)} from step {soak.first + 1}"
+    none => "none"
+  }
+
+  "Longest soak in {soak_place(band, need)}: {longest}, needs {need.minutes} min."
 }
 
 fn others_line(others: [OtherMaterial]) -> Text {
