@@ -2,6 +2,7 @@
 import ./materials { Band, Limit }
 import ./programs { Celsius, Gas }
 import ./soaks
+import ./steps { max_steps }
 import ./timeline { Stage, StageSeconds, ramp_seconds }
 
 pub type Fault =
@@ -74,7 +75,7 @@ spec fn breaks_gases(stage: Stage, band: Band, bands: [Band]) -> Bool {
 }
 
 // How many of the band's degrees the stage goes through, counted one by one.
-spec fn degrees_in(stage: Stage, band: Band) -> Int {
+pub spec fn degrees_in(stage: Stage, band: Band) -> Int {
   range_list(band.from, band.to).count(degree => reaches(stage, 2 * degree + 1))
 }
 
@@ -136,6 +137,7 @@ pub spec fn keeps_limits(stages: [Stage], bands: [Band]) -> Bool {
     and every band in bands {
       not overruns(stages, band) and (if is_left_hot_in(stages, band) { band.max_minutes is none })
     }
+    and every band in bands { soaks.is_given(stages, band) }
 }
 
 proof fn gas_is_allowed(stage: Stage, bands: [Band]) {
@@ -149,6 +151,8 @@ proof fn gas_is_allowed(stage: Stage, bands: [Band]) {
 
 // Returns every breach, in the order of the stages, then those for ending hot, and then for soaks.
 pub fn find(stages: [Stage], bands: [Band]) -> List<Breach> {
+  require stages.size <= max_steps
+
   // A stage is reported for a band exactly when it breaks that band's limit.
   claim every at in 0..stages.size {
     every index, band in bands {
@@ -156,6 +160,11 @@ pub fn find(stages: [Stage], bands: [Band]) -> List<Breach> {
         result.has(:in_band(at, index, fault)) == has_fault(stages, at, band, bands, fault)
       }
     }
+  }
+
+  // A band is reported for its soak exactly when the firing doesn't give it one that's long enough.
+  claim every index, band in bands {
+    result.has(:no_soak(index)) == not soaks.is_given(stages, band)
   }
 
   // A firing has no breaches exactly when it's within limits.
@@ -187,6 +196,7 @@ pub fn find(stages: [Stage], bands: [Band]) -> List<Breach> {
       }
     }
 
+    invariant every index: Size { not found.has(:no_soak(index)) }
     invariant found.is_empty()
       == every position in 0..at { is_clear(position, stages[position], bands, overstays) }
 
@@ -207,8 +217,20 @@ pub fn find(stages: [Stage], bands: [Band]) -> List<Breach> {
 }
 
 fn soak_breaches(stages: [Stage], bands: [Band]) -> List<Breach> {
+  require stages.size <= max_steps
+  claim every breach in result { breach is :no_soak(_) }
+  claim every index, band in bands {
+    result.has(:no_soak(index)) == not soaks.is_given(stages, band)
+  }
+
+  claim result.is_empty() == every band in bands { soaks.is_given(stages, band) }
+
   var found = List<Breach>()
   for index, band in bands {
+    invariant every other, each in bands {
+      found.has(:no_soak(other)) == (other < index and not soaks.is_given(stages, each))
+    }
+
     if not soaks.is_met(stages, band) { found.push(:no_soak(index)) }
   }
 
@@ -226,6 +248,7 @@ fn end_breaches(stages: [Stage], bands: [Band]) -> List<Breach> {
     }
   }
 
+  claim every index: Size { not result.has(:no_soak(index)) }
   claim result.is_empty() == every band in bands {
     if is_left_hot_in(stages, band) { band.max_minutes is none }
   }
@@ -301,6 +324,7 @@ fn stage_breaches(
     }
   }
 
+  claim every index: Size { not result.has(:no_soak(index)) }
   claim result.is_empty() == is_clear(at, stage, bands, overstays)
 
   counts_edges = stands_in_forbidden_gas(stage, bands)
@@ -406,7 +430,7 @@ pub fn seconds_in(stage: Stage, band: Band) -> StageSeconds {
   ramp_seconds(min(stage.highest(), band.to) - max(stage.lowest(), band.from), rate)
 }
 
-proof fn degrees_overlap(stage: Stage, from: Int, to: Int) {
+pub proof fn degrees_overlap(stage: Stage, from: Int, to: Int) {
   require from <= to
   claim range_list(from, to).count(degree => reaches(stage, 2 * degree + 1))
     == max(min(stage.highest(), to) - max(stage.lowest(), from), 0)

@@ -21,7 +21,7 @@ pub data Band {
   max_minutes: Limit? = none,  // in the band, over the whole firing
   gases: List<Gas>? = none,
   soak: SoakNeed? = none,
-} where from < to
+} where from < to and (soak?.before else to) >= to
 
 pub fn Band.allows(self, gas: Gas) -> Bool { @gases?.has(gas) else true }
 

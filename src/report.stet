@@ -17,13 +17,14 @@ pub fn write<E>(
   proved require found == breaches.find(planned.stages, material.bands)
   proved require found.is_empty() == breaches.keeps_limits(planned.stages, material.bands)
 
-  // There's a line for every stage and every breach.
+  // There's a line for every stage, every soak that's needed and every breach.
   claim if succeeds {
     emit.calls.size == heading_lines + verdict_at(planned, material) + 1 + found.size
   }
 
-  // The rows are in order, no minimum time is given as exact, a hot end is pointed out, and the
-  // verdict is right and comes straight after any other materials.
+  // The rows are in order, no minimum time is given as exact, a hot end is pointed out, each soak
+  // is shown as it was measured, and the verdict is right and comes straight after any other
+  // materials.
   claim before emit(line, _) {
     belongs_at(line, emit.calls.size - heading_lines, planned, material)
   }
@@ -46,8 +47,12 @@ pub fn write<E>(
   }
 
   emit("", print)
-  for band in material.bands {
-    if band.soak is some(need) { emit(soak_line(planned.stages, band, need), print) }
+  soaked = material.bands.filter(band => band.soak is not none)
+  prove soaked == soaked_bands(material)
+  for at, band in soaked {
+    invariant emit.calls.size == heading_lines + soaks_at(planned) + at
+
+    emit(soak_line(planned, band), print)
   }
 
   if not material.others.is_empty() { emit(others_line(material.others), print) }
@@ -61,9 +66,18 @@ const heading_lines = 4
 fn emit<E>(line: Str, print: fn(Str) fails E) { print(line) }
 
 // A line's position counts from the first stage's row.
-spec fn verdict_at(planned: Timeline, material: Material) -> Int {
+spec fn soaks_at(planned: Timeline) -> Int {
   finish_lines = if timeline.hot_end(planned.stages) is none { 3 } else { 4 }
-  planned.stages.size + finish_lines + if material.others.is_empty() { 0 } else { 1 }
+  planned.stages.size + finish_lines
+}
+
+spec fn soaked_bands(material: Material) -> [Band] {
+  material.bands.filter(band => band.soak is not none)
+}
+
+spec fn verdict_at(planned: Timeline, material: Material) -> Int {
+  soak_lines = soaked_bands(material).size
+  soaks_at(planned) + soak_lines + if material.others.is_empty() { 0 } else { 1 }
 }
 
 // Whether the line tells the truth for its position.
@@ -75,6 +89,10 @@ spec fn belongs_at(line: Str, at: Int, planned: Timeline, material: Material) ->
 
   if at == verdict_at(planned, material) - 1 and not material.others.is_empty() {
     return every other in material.others { line.contains(other_words(other)) }
+  }
+
+  if soaked_bands(material).get(at - soaks_at(planned)) is some(band) {
+    return is_soak_of(line, planned, band)
   }
 
   match at - planned.stages.size {
@@ -106,8 +124,23 @@ spec fn is_end_of(line: Str, stages: [Stage]) -> Bool {
   }
 }
 
-fn soak_line(stages: [Stage], band: Band, need: SoakNeed) -> Text {
-  measured = soaks.measure(stages, band, need)
+spec fn is_soak_of(line: Str, planned: Timeline, band: Band) -> Bool {
+  need = band.soak else return false
+  measured = soaks.measure(planned.stages, band, need)
+  soak = measured.longest else return line.ends_with(": none, needs {need.minutes} min.")
+  ending = "{clock(soak.seconds)} from step {soak.first + 1}, needs {need.minutes} min."
+  if measured.has_wait {
+    line.ends_with(": at least {ending}")
+  } else {
+    line.ends_with(": {ending}")
+  }
+}
+
+fn soak_line(planned: Timeline, band: Band) -> Text {
+  claim is_soak_of(result, planned, band)
+
+  need = band.soak else panic("it needs a soak")
+  measured = soaks.measure(planned.stages, band, need)
   caveat = if measured.has_wait { "at least " } else { "" }
   longest = match measured.longest {
     some(soak) => "{caveat}{clock(soak.seconds)} from step {soak.first + 1}"

@@ -1,5 +1,9 @@
 // Finds the longest unbroken stretch that a firing is sure to spend in a band.
+part soaks_rules
+
+import ./breaches
 import ./materials { Band, SoakNeed }
+import ./steps { max_steps }
 import ./timeline { Stage, StageSeconds }
 
 // `first` is the position of the first stage that adds time to the soak or waits in it.
@@ -10,25 +14,80 @@ pub data Soaks { longest: Soak?, has_wait: Bool }
 
 // A wait may turn out to take no time, so it never makes up for a soak that's too short.
 pub fn is_met(stages: [Stage], band: Band) -> Bool {
+  require stages.size <= max_steps
+  claim result == is_given(stages, band)
+
   need = band.soak else return true
   measure(stages, band, need).longest is some(soak) and soak.seconds / 60 >= need.minutes
 }
 
 pub fn measure(stages: [Stage], band: Band, need: SoakNeed) -> Soaks {
+  require stages.size <= max_steps
+
+  // The load does get the soak that's found, and none that's longer, or as long and earlier.
+  claim if result.longest is some(soak) {
+    any end: Int { is_soak(stages, soak, end, band, need) }
+  }
+
+  claim every first: Int {
+    every end: Int {
+      if is_stretch(stages, first, end, band, need) {
+        not beats(stages, first, end, band, result.longest)
+      }
+    }
+  }
+
+  claim result.has_wait == any at in 0..stages.size {
+    waits_in(stages[at], band) and is_in_time(stages, at + 1, need)
+  }
+
   var longest: Soak? = none, current: Soak? = none, has_wait = false
+  spec var longest_end = 0
   for at, stage in stages {
+    invariant is_in_time(stages, at, need)
+    invariant if current is some(soak) { soak.seconds <= at * 65_535 * 3600 }
+    invariant has_wait == any earlier in 0..at { waits_in(stages[earlier], band) }
+    invariant if longest is some(soak) {
+      longest_end <= at and is_soak(stages, soak, longest_end, band, need)
+    }
+
+    invariant if current is some(soak) {
+      is_soak(stages, soak, at, band, need)
+        and ends_soaking(stages[at - 1], band)
+        and longest is some(best)
+        and best.first <= soak.first
+    }
+
+    // Nothing that's still going beats `current`, and nothing so far beats `longest`.
+    invariant every first in 0..at {
+      if is_stretch(stages, first, at, band, need) and ends_soaking(stages[at - 1], band) {
+        not beats(stages, first, at, band, current)
+      }
+    }
+
+    invariant every first: Int {
+      every end: Int {
+        if end <= at and is_stretch(stages, first, end, band, need) {
+          not beats(stages, first, end, band, longest)
+        }
+      }
+    }
+
     // The ramp that passes this temperature still counts, since it leaves the band on its way
     // there.
     if need.before is some(ceiling) and stage.from > ceiling { break }
 
-    stays = band.from <= stage.step.temperature <= band.to and band.allows(stage.step.gas)
+    stays = ends_in(stage, band) and band.allows(stage.step.gas)
     waits = stays and stage.step.action is :wait(_)
     seconds = sure_seconds(stage, band)
     if seconds > 0 or waits {
       var soak = current else Soak { first: at, seconds: 0 }
       soak.seconds += seconds
       current = soak
-      if not (longest is some(best) and best.seconds >= soak.seconds) { longest = soak }
+      if not (longest is some(best) and best.seconds >= soak.seconds) {
+        longest = soak
+        spec longest_end = at + 1
+      }
     }
 
     if waits { has_wait = true }
@@ -40,8 +99,13 @@ pub fn measure(stages: [Stage], band: Band, need: SoakNeed) -> Soaks {
 
 // Unlike its time toward a limit, a ramp's time toward a soak is rounded down.
 fn sure_seconds(stage: Stage, band: Band) -> StageSeconds {
+  claim result == soak_time(stage, band)
+
+  proof breaches.degrees_overlap(stage, band.from, band.to)
+  if not band.allows(stage.step.gas) { return 0 }
+  :ramp(rate) = stage.step.action else return if ends_in(stage, band) { stage.seconds() } else { 0 }
   degrees = min(stage.highest(), band.to) - max(stage.lowest(), band.from)
-  if degrees < 0 or not band.allows(stage.step.gas) { return 0 }
-  :ramp(rate) = stage.step.action else return stage.seconds()
-  degrees * 3600 / rate
+  if degrees > 0 { degrees * 3600 / rate } else { 0 }
 }
+
+fn ends_in(stage: Stage, band: Band) -> Bool { band.from <= stage.step.temperature <= band.to }
