@@ -182,6 +182,11 @@ pub fn find(stages: [Stage], bands: [Band]) -> List<Breach> {
     }
   }
 
+  // A load that's never at a band's temperatures for as long as it needs doesn't pass.
+  claim if result.is_empty() {
+    every band in bands { not soaks.is_underfired(stages, band) }
+  }
+
   overstays = bands.map(band => overstay(stages, band))
   in_order = bands.sorted_by(band => band.from)
   var found = List<Breach>()
@@ -216,6 +221,30 @@ pub fn find(stages: [Stage], bands: [Band]) -> List<Breach> {
   found + end_breaches(stages, bands) + soak_breaches(stages, bands)
 }
 
+// Whatever soaks are asked for, the same stages are reported for the same faults in the same bands.
+pub proof fn soaks_change_no_fault(stages: [Stage], plain: [Band], soaked: [Band]) {
+  require stages.size <= max_steps and plain.size == soaked.size
+  require every index, band in soaked { plain[index] == Band { ..band, soak: none } }
+  claim every at in 0..stages.size {
+    every index in 0..plain.size {
+      every fault: Fault {
+        find(stages, soaked).has(:in_band(at, index, fault))
+          == find(stages, plain).has(:in_band(at, index, fault))
+      }
+    }
+  }
+
+  // Nor does asking for one let a firing pass that wouldn't have.
+  claim if find(stages, soaked).is_empty() { find(stages, plain).is_empty() }
+
+  prove every halves: Int { is_covered(plain, halves) == is_covered(soaked, halves) }
+  prove every halves: Int {
+    every gas: Gas {
+      is_allowed_at(plain, halves, gas) == is_allowed_at(soaked, halves, gas)
+    }
+  }
+}
+
 fn soak_breaches(stages: [Stage], bands: [Band]) -> List<Breach> {
   require stages.size <= max_steps
   claim every breach in result { breach is :no_soak(_) }
@@ -224,6 +253,9 @@ fn soak_breaches(stages: [Stage], bands: [Band]) -> List<Breach> {
   }
 
   claim result.is_empty() == every band in bands { soaks.is_given(stages, band) }
+  claim if result.is_empty() {
+    every band in bands { not soaks.is_underfired(stages, band) }
+  }
 
   var found = List<Breach>()
   for index, band in bands {

@@ -16,6 +16,7 @@ pub data Soaks { longest: Soak?, has_wait: Bool }
 pub fn is_met(stages: [Stage], band: Band) -> Bool {
   require stages.size <= max_steps
   claim result == is_given(stages, band)
+  claim if result { not is_underfired(stages, band) }
 
   need = band.soak else return true
   measure(stages, band, need).longest is some(soak) and soak.seconds / 60 >= need.minutes
@@ -41,6 +42,9 @@ pub fn measure(stages: [Stage], band: Band, need: SoakNeed) -> Soaks {
     waits_in(stages[at], band) and is_in_time(stages, at + 1, need)
   }
 
+  // No soak is longer than the stages that reach the band take, even if every wait is over at once.
+  claim if result.longest is some(soak) { soak.seconds <= time_reaching(stages, band) }
+
   var longest: Soak? = none, current: Soak? = none, has_wait = false
   spec var longest_end = 0
   for at, stage in stages {
@@ -57,6 +61,9 @@ pub fn measure(stages: [Stage], band: Band, need: SoakNeed) -> Soaks {
         and longest is some(best)
         and best.first <= soak.first
     }
+
+    invariant (current?.seconds else 0) <= time_reaching(stages[..at], band)
+    invariant (longest?.seconds else 0) <= time_reaching(stages[..at], band)
 
     // Nothing that's still going beats `current`, and nothing so far beats `longest`.
     invariant every first in 0..at {
@@ -100,6 +107,12 @@ pub fn measure(stages: [Stage], band: Band, need: SoakNeed) -> Soaks {
 // Unlike its time toward a limit, a ramp's time toward a soak is rounded down.
 fn sure_seconds(stage: Stage, band: Band) -> StageSeconds {
   claim result == soak_time(stage, band)
+
+  // No stage is credited with longer than it runs, or a ramp with longer than it's in the band.
+  claim result <= stage.seconds()
+  claim if stage.step.action is :ramp(speed) {
+    result * speed <= breaches.degrees_in(stage, band) * 3600
+  }
 
   proof breaches.degrees_overlap(stage, band.from, band.to)
   if not band.allows(stage.step.gas) { return 0 }

@@ -88,3 +88,17 @@ pub spec fn is_given(stages: [Stage], band: Band) -> Bool {
     }
   }
 }
+
+// The whole length of the stages that get to the band at all, in any gas.
+spec fn time_reaching(stages: [Stage], band: Band) -> Int {
+  stages.sum(stage => if stage.highest() >= band.from and stage.lowest() <= band.to {
+    Int(stage.seconds())
+  } else {
+    0
+  })
+}
+
+// This is the harm itself, so it doesn't rely on what ends a soak or on how its time is counted.
+pub spec fn is_underfired(stages: [Stage], band: Band) -> Bool {
+  band.soak is some(need) and time_reaching(stages, band) < need.minutes * 60
+}
