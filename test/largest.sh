@@ -1,5 +1,6 @@
 #!/bin/sh
-# Runs the longest firing, two that are too long, the longest chain of links, and a long file of limits.
+# Runs the longest firing, two that are too long, the longest chain of links, a long file of limits,
+# and the longest soak.
 set -eu
 root=$(dirname "$0")/..
 
@@ -28,3 +29,9 @@ expect 4 0 "Finishes after $((253 * (2 * 252 - 1))):00:00."
 seq 200000 | sed 's/.*/grade &,all,0,9,,,,/' >> limits.csv
 expect 255 0 'grade 199999 (1 band), grade 200000 (1 band).'
 test "$(grep '^Other materials' out | tr -cd '(' | wc -c)" -eq 200000
+
+# One soak that lasts for all of the longest firing, and is just long enough.
+hours=$((65535 * 1000000 - 20))
+header=$(head -n 1 limits.csv)
+printf '%s\n' "$header,min_soak_minutes" "clay,all,0,65535,,,,,$((hours * 60))" > limits.csv
+expect 1 0 ": $hours:00:00 from step 1, needs $((hours * 60)) min."
