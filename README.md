@@ -54,6 +54,10 @@ them is a breach, so the highest band's top is the material's maximum.
 | `max_heating_c_per_h`, `max_cooling_c_per_h` | The fastest ramps through any part of it |
 | `max_minutes` | The most time in it over the whole firing. A wait there is a breach, since it may overrun |
 | `gases` | Those allowed, separated by spaces, out of air, nitrogen, argon, oxygen and hydrogen |
+| `min_soak_minutes` | The band needs one soak this long. It's at least 1, and no more than any `max_minutes` in its row |
+| `soak_before_c` | Only time before the firing is first above this counts toward the soak. It's no lower than `to_c`, and needs a `min_soak_minutes` |
+
+Either of the last two columns may be left out.
 
 **A misspelled name is another material, whose rows don't apply.** The file can't tell a slip from a
 real material, so the verdict is given without those rows. The place to see that is this line, which
@@ -75,7 +79,42 @@ A firing ends hot if its last step ends above 20 °C. The report then says so af
 
 By itself that's no breach. But nothing fixes how long the load stays there, so each band that has a
 time limit and holds that temperature, edges included, gives a breach at the last step. These come
-after all other breaches, in the order of the bands, even for a band that already has one.
+after the steps' other breaches, in the order of the bands, even for a band that already has one.
+
+## Soaks
+A soak is an unbroken stretch of the firing with the temperature in a band, edges included, and in a
+gas that the band's own row allows.
+- It carries on across steps, repeats and links. It ends on leaving the band, even partway through a
+  ramp, or on a switch to a gas that the row doesn't allow, even if that's switched straight back.
+- Separate soaks never add up, and overlapping bands are each judged alone.
+- A hold counts in full. A ramp counts the time of its degrees in the band, rounded down. So 70
+  degrees at 70 °C/h give a soak of 60 minutes as one ramp, but as ramps of 1 and 69 it's a second
+  short.
+- A wait counts as no time, but doesn't end the soak. A stretch with no time and no wait isn't one.
+- Nothing counts after the last step, even if the firing ends hot.
+
+samples/soaks.csv asks for five hours to burn the binder out on the way up, and 90 minutes at the peak:
+
+    porcelain,binder,300,550,,,,,300,600
+    porcelain,peak,1200,1300,150,150,120,air nitrogen,90,
+
+With those limits, the report on program 1 ends like this. It does spend five hours in the binder's
+band as it cools, but that's after passing 600 °C.
+
+```
+Longest soak in binder (300 to 550 °C) before passing 600 °C: 4:10:00 from step 3, needs 300 min.
+Longest soak in peak (1200 to 1300 °C): 1:34:00 from step 4, needs 90 min.
+1 breach of the limits for porcelain (5 bands).
+  whole firing: plans no soak of 300 min in binder (300 to 550 °C) before passing 600 °C
+```
+
+Each band that needs a soak has such a line, which says "none" if it gets none. Of equally long soaks
+the earliest is shown, from the first step that adds time to it or waits in it. Its time is given as
+"at least" if any soak that counts for the band has a wait. One that's too short is a breach even if
+a wait might make up the time. These breaches come last, in the order of the bands.
+
+A row that only asks for a soak is still a band, so its temperatures count as covered. Keep its top
+no higher than the material's maximum.
 
 ## What's proved
 The proofs begin with the programs as they were unpacked and the CSV's rows as they were parsed. They
@@ -109,8 +148,19 @@ end at the report's lines and the exit code.
   band or on its edge, and the band has a time limit.
 - In a firing with no breaches, every step ends in a gas that's allowed just below its temperature or
   just above it, even on a band's edge.
-- A firing has no breaches exactly when it has none of those faults and never reaches a temperature
-  outside every band. The spans that are named for such temperatures are only tested.
+- A firing has no breaches exactly when it has none of those faults, never reaches a temperature
+  outside every band, and gives every soak that's needed. The spans that are named for such
+  temperatures are only tested.
+
+**Soaks** (src/soaks_rules.stet says what one is)
+- The soak that's found for a band is one that the firing gives it, with every wait counted as no
+  time. None is longer, or as long and earlier, and none is found only if there's none.
+- A band is reported for its soak exactly when it needs one and gets none that's long enough.
+- No step adds more to a soak than its own length, and no ramp more than its degrees in the band take.
+  A firing never passes if the steps that reach a band take less time, all told, than its soak needs.
+- Filling in a band's soak never lets a firing pass that wouldn't have, and the same steps are reported
+  for the same faults in the same bands. That those breaches keep their words and order, and that the
+  ones for uncovered temperatures stay the same, is only tested.
 
 **The report and the exit code**
 - The report is on the firing and the material that were asked for. It has a row for each step, in
@@ -119,6 +169,9 @@ end at the report's lines and the exit code.
 - A row has the `>` of a minimum exactly when a wait comes before it, and the finish is given as "at
   the earliest" exactly when the firing has a wait.
 - The line after the finish gives the last step's temperature exactly when that's above 20 °C.
+- There's a line for each band that needs a soak, in order, with the time and the step of the soak
+  that was found, and the minutes that are needed. It says "at least" exactly when a soak that counts
+  has a wait. The words that name the band are only tested.
 - If there are other materials, the line before the verdict has an entry for each. The entries' words
   and their order are only tested.
 - The report says "No breaches" exactly when the firing is within limits. Once the options are
@@ -139,4 +192,4 @@ both refuse a firing, their reasons aren't compared.
   models on drawn firings and limits.
 
 The longest firing, of a million steps, takes about a second and 130 MB, or two seconds against 200
-bands. Each million breaches adds about 25 MB.
+bands. If all 200 need a soak, that adds two seconds. Each million breaches adds about 25 MB.

@@ -14,3 +14,15 @@ exit_code_of() {
 }
 
 test "$(exit_code_of 1) $(exit_code_of 2) $(exit_code_of 3)" = "0 1 3"
+
+# The example of soaks.
+code=0
+"$PROGRAM" kiln.fp 1 --limits "$root/samples/soaks.csv" --material porcelain > out || code=$?
+test "$code" = 1
+tail -n 4 out > ending
+diff - ending <<REPORT
+Longest soak in binder (300 to 550 °C) before passing 600 °C: 4:10:00 from step 3, needs 300 min.
+Longest soak in peak (1200 to 1300 °C): 1:34:00 from step 4, needs 90 min.
+1 breach of the limits for porcelain (5 bands).
+  whole firing: plans no soak of 300 min in binder (300 to 550 °C) before passing 600 °C
+REPORT
