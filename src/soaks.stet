@@ -49,7 +49,6 @@ pub fn measure(stages: [Stage], band: Band, need: SoakNeed) -> Soaks {
   spec var longest_end = 0
   for at, stage in stages {
     invariant is_in_time(stages, at, need)
-    invariant if current is some(soak) { soak.seconds <= at * 65_535 * 3600 }
     invariant has_wait == any earlier in 0..at { waits_in(stages[earlier], band) }
     invariant if longest is some(soak) {
       longest_end <= at and is_soak(stages, soak, longest_end, band, need)
@@ -62,8 +61,10 @@ pub fn measure(stages: [Stage], band: Band, need: SoakNeed) -> Soaks {
         and best.first <= soak.first
     }
 
+    // This is why the seconds can't overflow.
+    invariant (current?.seconds else 0) <= at * 65_535 * 3600
+
     invariant (current?.seconds else 0) <= time_reaching(stages[..at], band)
-    invariant (longest?.seconds else 0) <= time_reaching(stages[..at], band)
 
     // Nothing that's still going beats `current`, and nothing so far beats `longest`.
     invariant every first in 0..at {
