@@ -1,10 +1,10 @@
 # Notes
 
 ## Open questions
-- **Should a row that only asks for a soak count as covering its temperatures?** It does, as a row
-  with no limits at all always has. Filling in a row's soak changes no other breach, but a new row is
-  a new band. So one that reaches above the others raises the material's maximum, and a firing that
-  goes there no longer gets "no band covers".
+- **How should `--ready-by` word the start of a firing that has a wait?** The plain "To finish by
+  06:00, start by 02:40, 1 day before." would treat a minimum finish as exact, against rule 4. No start
+  is sure to be early enough. So the start is counted back from the earliest finish, and the line ends
+  "1 day before, at the latest. It may still finish late, since a wait has no fixed length."
 
 ## Rules that must always hold
 1. The steps that I'm shown are the old reader's, in the same order and with the same values.
@@ -21,6 +21,8 @@
    however short its waits turn out to be.
 10. A soak is never shown as longer than the load is sure to get.
 11. Asking for a soak never removes or changes another breach.
+12. Giving a valid `--ready-by` adds one line to the report. It changes no other line, and never the
+    exit code.
 
 ## Other rules
 - The packed format is the one in legacy/fprog.h.
@@ -64,3 +66,7 @@
   step that a soak is shown from, and it only ends a soak if it leaves the band.
 - With `soak_before_c`, nothing counts once the firing has been above it, not even a wait toward "at
   least". A firing starts at 20 °C, so one below 20 has been passed from the start.
+- A row that only asks for a soak is a band like any other, and covers its temperatures.
+- `--ready-by` takes a time from 00:00 to 23:59, with two digits on each side of the colon.
+- The start is the last whole minute that lets the last step end by that time, even if the firing ends
+  hot or has breaches. Its days are calendar days, of 24 hours each.
