@@ -9,7 +9,36 @@ pub type Minute = Int where 0 <= it <= 59
 pub data TimeOfDay { hour: Hour, minute: Minute }
 
 pub TimeOfDay is Shown {
-  fn text(self) -> Text { "{@hour.zero_pad(2)}:{@minute.zero_pad(2)}" }
+  fn text(self) -> Text {
+    claim spells(result, self)
+
+    "{@hour.zero_pad(2)}:{@minute.zero_pad(2)}"
+  }
+}
+
+pub TimeOfDay is FromText {
+  misfit = "must be a time from 00:00 to 23:59, with two digits on each side of the colon"
+
+  fn read(text: Str) -> TimeOfDay? {
+    // A time is read from its own spelling, and from nothing else.
+    claim every time: TimeOfDay { (result == time) == spells(text, time) }
+
+    (hours, some(minutes)) = text.cut(':') else return none
+    if hours.size != 2 or minutes.size != 2 { return none }
+    TimeOfDay {
+      hour: try Hour.of(try hours.parse_digits(10)),
+      minute: try Minute.of(try minutes.parse_digits(10)),
+    }
+  }
+}
+
+pub spec fn spells(text: Str, time: TimeOfDay) -> Bool {
+  text.size == 5
+    and text[0] - '0' == time.hour / 10
+    and text[1] - '0' == time.hour % 10
+    and text[2] == ':'
+    and text[3] - '0' == time.minute / 10
+    and text[4] - '0' == time.minute % 10
 }
 
 pub data Start { time: TimeOfDay, days_before: Size }

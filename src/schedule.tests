@@ -1,3 +1,27 @@
+test "two digits on each side are read exactly when they're a time of day" {
+  for hour in 0..100 {
+    for minute in 0..100 {
+      text = "{hour / 10}{hour % 10}:{minute / 10}{minute % 10}"
+      if hour < 24 and minute < 60 {
+        time = TimeOfDay { hour, minute }
+        expect TimeOfDay.read(text) == time and "{time}" == text
+      } else {
+        expect TimeOfDay.read(text) is none
+      }
+    }
+  }
+}
+
+test "no other spelling of a time is read" {
+  wrong_lengths = [
+    "", ":", "6:00", "06:0", "006:0", "6:000", "006:00", "0600", "06:00:00", "06:00\n",
+  ]
+  for text in wrong_lengths { expect TimeOfDay.read(text) is none }
+  for text in ["06.00", "06::0", " 6:00", "+6:00", "-0:00", "06:+5", "06:0a", "٦:00"] {
+    expect TimeOfDay.read(text) is none
+  }
+}
+
 fn counted_back(hour: Hour, minute: Minute, seconds: Size) -> (Text, Int) {
   start = latest_start(TimeOfDay { hour, minute }, seconds)
   ("{start.time}", start.days_before)
