@@ -1,4 +1,4 @@
-// furnace FILE PROGRAM --limits CSV --material NAME
+// furnace FILE PROGRAM --limits CSV --material NAME [--ready-by HH:MM]
 //
 // Prints the timeline of one firing, and its breaches of a material's limits.
 must only panic explicitly
@@ -12,6 +12,7 @@ import ./materials { Material }
 import ./packed
 import ./programs { ProgramNumber }
 import ./report
+import ./schedule { TimeOfDay }
 import ./timeline
 
 // Prints the timeline of a packed furnace program, and checks it against a material's limits.
@@ -20,10 +21,15 @@ data Options {
   program: ProgramNumber,  // the number of the program that starts the firing
   limits: cli.File,        // the engineers' limits
   material: Text,          // the material that's being fired
+  ready_by: TimeOfDay?,    // also say when to start, to finish by this time of day
 }
 
 Options is cli.Cli {
-  file as "FILE", program as "PROGRAM", limits as "--limits CSV", material as "--material NAME"
+  file as "FILE",
+  program as "PROGRAM",
+  limits as "--limits CSV",
+  material as "--material NAME",
+  ready_by as "--ready-by HH:MM"
 }
 
 table Outcome   | exit_code: u8 {
@@ -109,19 +115,22 @@ fn run(options: Options) -> Outcome {
   claim if fails Failure(failure) { failure.outcome.exit_code >= 2 }
 
   // The report is on the firing and the material that were read, and no verdict comes without it.
-  claim before report.write(shown, _, limits, _, _) {
+  claim before report.write(shown, _, limits, _, _, _) {
     (last read_firing returned fired and fired == shown)
       and (last read_material returned chosen and chosen == limits)
   }
 
   claim if succeeds { report.write returned _ }
 
+  // Its start is counted back from the time that was asked for.
+  claim before report.write(_, _, _, _, ready_by, _) { ready_by == options.ready_by }
+
   material = read_material(options)
   firing = read_firing(options)
   planned = timeline.plan(firing.steps)
   found = breaches.find(planned.stages, material.bands)
   io.with_stdout(add => {
-    report.write(firing, planned, material, found, line => add("{line}\n"))
+    report.write(firing, planned, material, found, options.ready_by, line => add("{line}\n"))
   }) catch e {
     fail Failure { outcome: :output_lost, message: "the output is incomplete: {e}" }
   }

@@ -3,6 +3,7 @@ import printf
 import ./breaches { Breach, Fault, Span }
 import ./firings { Firing }
 import ./materials { Band, Material, OtherMaterial, SoakNeed }
+import ./schedule { TimeOfDay }
 import ./soaks
 import ./timeline { Elapsed, Stage, Timeline, clock }
 
@@ -11,22 +12,24 @@ pub fn write<E>(
   planned: Timeline,
   material: Material,
   found: [Breach],
+  ready_by: TimeOfDay?,
   print: fn(Str) fails E,
 ) {
   proved require planned == timeline.plan(firing.steps)
   proved require found == breaches.find(planned.stages, material.bands)
   proved require found.is_empty() == breaches.keeps_limits(planned.stages, material.bands)
 
-  // There's a line for every stage, every soak that's needed and every breach.
+  // There's a line for every stage, any start that's asked for, every soak that's needed and every
+  // breach.
   claim if succeeds {
-    emit.calls.size == heading_lines + verdict_at(planned, material) + 1 + found.size
+    emit.calls.size == heading_lines + verdict_at(planned, material, ready_by) + 1 + found.size
   }
 
-  // The rows are in order, no minimum time is given as exact, a hot end is pointed out, each soak
-  // is shown as it was measured, and the verdict is right and comes straight after any other
-  // materials.
+  // The rows are in order, no minimum time is given as exact, a hot end is pointed out, the start
+  // and each soak are shown as they were worked out, and the verdict is right and comes straight
+  // after any other materials.
   claim before emit(line, _) {
-    belongs_at(line, emit.calls.size - heading_lines, planned, material)
+    belongs_at(line, emit.calls.size - heading_lines, planned, material, ready_by)
   }
 
   steps = firing.steps.size.with_noun("step", "steps")
@@ -46,11 +49,12 @@ pub fn write<E>(
     emit("Ends at {temperature} °C, and cooling from there isn't checked.", print)
   }
 
+  if ready_by is some(time) { emit(start_line(planned.finish, time), print) }
   emit("", print)
   soaked = material.bands.filter(band => band.soak is not none)
   prove soaked == soaked_bands(material)
   for at, band in soaked {
-    invariant emit.calls.size == heading_lines + soaks_at(planned) + at
+    invariant emit.calls.size == heading_lines + soaks_at(planned, ready_by) + at
 
     emit(soak_line(planned, band), print)
   }
@@ -66,40 +70,59 @@ const heading_lines = 4
 fn emit<E>(line: Str, print: fn(Str) fails E) { print(line) }
 
 // A line's position counts from the first stage's row.
-spec fn soaks_at(planned: Timeline) -> Int {
-  finish_lines = if timeline.hot_end(planned.stages) is none { 3 } else { 4 }
+spec fn start_at(planned: Timeline) -> Int {
+  finish_lines = if timeline.hot_end(planned.stages) is none { 2 } else { 3 }
   planned.stages.size + finish_lines
+}
+
+spec fn soaks_at(planned: Timeline, ready_by: TimeOfDay?) -> Int {
+  start_at(planned) + if ready_by is none { 1 } else { 2 }
 }
 
 spec fn soaked_bands(material: Material) -> [Band] {
   material.bands.filter(band => band.soak is not none)
 }
 
-spec fn verdict_at(planned: Timeline, material: Material) -> Int {
+spec fn verdict_at(planned: Timeline, material: Material, ready_by: TimeOfDay?) -> Int {
   soak_lines = soaked_bands(material).size
-  soaks_at(planned) + soak_lines + if material.others.is_empty() { 0 } else { 1 }
+  soaks_at(planned, ready_by) + soak_lines + if material.others.is_empty() { 0 } else { 1 }
 }
 
 // Whether the line tells the truth for its position.
-spec fn belongs_at(line: Str, at: Int, planned: Timeline, material: Material) -> Bool {
+spec fn belongs_at(
+  line: Str,
+  at: Int,
+  planned: Timeline,
+  material: Material,
+  ready_by: TimeOfDay?,
+) -> Bool {
   if 0 <= at < planned.stages.size { return is_row_of(line, at, planned.stages[at]) }
-  if at == verdict_at(planned, material) {
+  if at == verdict_at(planned, material, ready_by) {
     return line.starts_with("No breaches") == breaches.keeps_limits(planned.stages, material.bands)
   }
 
-  if at == verdict_at(planned, material) - 1 and not material.others.is_empty() {
+  if at == verdict_at(planned, material, ready_by) - 1 and not material.others.is_empty() {
     return every other in material.others { line.contains(other_words(other)) }
   }
 
-  if soaked_bands(material).get(at - soaks_at(planned)) is some(band) {
+  if soaked_bands(material).get(at - soaks_at(planned, ready_by)) is some(band) {
     return is_soak_of(line, planned, band)
   }
 
-  match at - planned.stages.size {
-    1 => is_finish_of(line, planned.finish)
-    2 => is_end_of(line, planned.stages)
-    else => true
+  if at == planned.stages.size + 1 { return is_finish_of(line, planned.finish) }
+  if at == planned.stages.size + 2
+      and planned.stages.last() is some(stage)
+      and stage.step.temperature > 20 {
+    return line.starts_with("Ends at {stage.step.temperature} °C")
   }
+
+  if at == start_at(planned) and ready_by is some(time) {
+    return is_start_of(line, planned.finish, time)
+  }
+
+  // Nothing else is said between the rows and the soaks.
+  if planned.stages.size <= at < soaks_at(planned, ready_by) { return line.is_empty() }
+  true
 }
 
 // Whether the line is this stage's row, with its start marked as a minimum exactly if it is one.
@@ -116,11 +139,19 @@ spec fn is_finish_of(line: Str, finish: Elapsed) -> Bool {
   }
 }
 
-spec fn is_end_of(line: Str, stages: [Stage]) -> Bool {
-  if stages.last() is some(stage) and stage.step.temperature > 20 {
-    line.starts_with("Ends at {stage.step.temperature} °C")
+spec fn is_start_of(line: Str, finish: Elapsed, ready_by: TimeOfDay) -> Bool {
+  start = schedule.latest_start(ready_by, finish.seconds)
+  day = match start.days_before {
+    0 => "the same day"
+    1 => "1 day before"
+    else => "{start.days_before.with_commas()} days before"
+  }
+
+  advice = "To finish by {ready_by}, start by {start.time}, {day}"
+  if finish.is_minimum {
+    line.starts_with("{advice}, at the latest. It may still finish late")
   } else {
-    line.is_empty()
+    line == "{advice}."
   }
 }
 
@@ -215,6 +246,18 @@ fn finish_line(planned: Timeline) -> Text {
   time = clock(planned.finish.seconds)
   if not planned.finish.is_minimum { return "Finishes after {time}." }
   "Finishes after {time} at the earliest, since a wait has no fixed length."
+}
+
+// With a wait, no start is sure to be early enough, so the line mustn't promise that one is.
+fn start_line(finish: Elapsed, ready_by: TimeOfDay) -> Text {
+  claim is_start_of(result, finish, ready_by)
+
+  start = schedule.latest_start(ready_by, finish.seconds)
+  days = start.days_before
+  day = if days == 0 { "the same day" } else { "{days.with_noun("day", "days")} before" }
+  advice = "To finish by {ready_by}, start by {start.time}, {day}"
+  if not finish.is_minimum { return "{advice}." }
+  "{advice}, at the latest. It may still finish late, since a wait has no fixed length."
 }
 
 fn breach_line(breach: Breach, planned: Timeline, bands: [Band]) -> Text {
