@@ -4,6 +4,7 @@ import ./fixtures { gas, heat, hold, program, wait }
 import ./old_reader { OldReader }
 import ./old_writer { OldWriter }
 import ./programs { Program, Segment }
+import ./schedule { TimeOfDay }
 import ./small_world { Moves, Need, Rule, segments_of }
 
 const limits = """
@@ -798,6 +799,65 @@ test "asking for soaks adds the model's lines, and changes no others" (
       exit_code: if found.is_empty() { 0 } else { 1 },
       stdout: "{expected.join("\n")}\n",
     }
+  })
+}
+
+// Turns a clock back a minute at a time, until the firing fits.
+fn model_start(ready_by: TimeOfDay, seconds: Int) -> Text {
+  var hour = Int(ready_by.hour), minute = Int(ready_by.minute), days = 0, allowed = 0
+  while allowed < seconds {
+    allowed += 60
+    minute -= 1
+    if minute < 0 {
+      minute = 59
+      hour -= 1
+    }
+
+    if hour < 0 {
+      hour = 23
+      days += 1
+    }
+  }
+
+  day = match days {
+    0 => "the same day"
+    1 => "1 day before"
+    else => "{days} days before"
+  }
+
+  "{hour.zero_pad(2)}:{minute.zero_pad(2)}, {day}"
+}
+
+// The drawn moves only take minutes, so a hold of up to three days comes before them.
+type LongHold = Int where 0 <= it <= 3 * 24 * 60
+
+test "--ready-by adds the model's line, and changes nothing else" (
+  minutes: LongHold,
+  moves: Moves,
+  rules: Rules,
+  ready_by: TimeOfDay,
+) with scenarios {
+  stored: List<Program> = [program(1, [hold(minutes)] + segments_of(moves))]
+  drawn_rows = limits_of(rules).lines()[1..].map(line => "{line},,").join("\n")
+  rows = each(drawn_rows, "clay,all,0,99,,,,,60,")
+  time = "{ready_by.hour.zero_pad(2)}:{ready_by.minute.zero_pad(2)}"
+  with_tool(() => {
+    finish = summary(stored, rows, "clay", soak_columns).stdout.words().list()[2].trim_suffix(".")
+    parts = finish.split(':').list()
+    seconds = number_at(parts, 0) * 3600 + number_at(parts, 1) * 60 + number_at(parts, 2)
+    caveat = if moves.has(:pause) {
+      ", at the latest. It may still finish late, since a wait has no fixed length"
+    } else {
+      ""
+    }
+
+    without = check(1)
+    var lines = without.stdout.lines().map(line => "{line}")
+    at = lines.find_last_where(line => line.starts_with("Finishes") or line.starts_with("Ends"))
+      else panic("every report has a finish")
+    lines.insert(at + 1, "To finish by {time}, start by {model_start(ready_by, seconds)}{caveat}.")
+    expect run_command("kiln.fp 1 --limits limits.csv --material clay --ready-by {time}")
+      == CommandResult { ..without, stdout: "{lines.join("\n")}\n" }
   })
 }
 

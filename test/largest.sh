@@ -1,6 +1,6 @@
 #!/bin/sh
 # Runs the longest firing, two that are too long, the longest chain of links, a long file of limits,
-# and the longest soak.
+# the longest soak, and the earliest start.
 set -eu
 root=$(dirname "$0")/..
 
@@ -35,3 +35,7 @@ hours=$((65535 * 1000000 - 20))
 header=$(head -n 1 limits.csv)
 printf '%s\n' "$header,min_soak_minutes" "clay,all,0,65535,,,,,$((hours * 60))" > limits.csv
 expect 1 0 ": $hours:00:00 from step 1, needs $((hours * 60)) min."
+
+# Those hours are 2,730,625,000 days, less 20 hours.
+"$PROGRAM" largest.fp 1 --limits limits.csv --material clay --ready-by 00:00 > out
+grep -qxF 'To finish by 00:00, start by 20:00, 2,730,625,000 days before.' out
