@@ -42,6 +42,26 @@ describes the packed format, and samples/make_kiln.c shows how the C writer make
 | 102 | Memory ran out |
 | 141 | Whatever was reading the output stopped early, as `head` does |
 
+## When to start
+Add `--ready-by HH:MM` to be told when to start, so that the firing is over by that time of day. It's
+from 00:00 to 23:59, with two digits on each side of the colon.
+
+    tmp/furnace samples/kiln.fp 1 --limits samples/limits.csv --material porcelain --ready-by 06:00
+
+The report gets one more line, after the finish and any "Ends at" line, even if there are breaches:
+
+    Finishes after 31:48:00.
+    To finish by 06:00, start by 22:12, 2 days before.
+
+The start is rounded down to a minute, and a firing is over with its last step, even if it ends hot.
+Days are counted on the calendar, so 00:00 is "the same day" and a minute earlier is "1 day before".
+**Every day counts as 24 hours, so this doesn't allow for the clocks changing.**
+
+If the firing has a wait, no start is sure to be early enough. The one that's shown counts each wait
+as no time, so start earlier by as long as you expect them to take. For program 2, the line is:
+
+    To finish by 06:00, start by 02:40, 1 day before, at the latest. It may still finish late, since a wait has no fixed length.
+
 ## The limits
 A CSV file such as samples/limits.csv has a row for each temperature band of each material. Numbers
 are whole, and a blank limit doesn't apply. Bands may overlap, and a temperature that's in none of
@@ -133,6 +153,10 @@ end at the report's lines and the exit code.
   minutes. A gas switch or a wait counts as no time.
 - A step starts when all those before it have run, and the finish is the sum of their lengths. Each
   is a minimum exactly when a wait comes before it.
+- The start for `--ready-by`, with its count of days, is the last whole minute from which the firing
+  finishes on time, if its waits take no time.
+- A time of day is read and shown as HH:MM. Every one from 00:00 to 23:59 is read, and nothing else is.
+  That the command refuses a wrong or a second `--ready-by` is only tested.
 
 **Limits**
 - If the limits are accepted, each of the material's rows is one of its bands, with all of that row's
@@ -169,6 +193,9 @@ end at the report's lines and the exit code.
 - A row has the `>` of a minimum exactly when a wait comes before it, and the finish is given as "at
   the earliest" exactly when the firing has a wait.
 - The line after the finish gives the last step's temperature exactly when that's above 20 °C.
+- After those comes a line with the start and its day, exactly when `--ready-by` is given. It says that
+  the firing may still finish late exactly when there's a wait. That the option changes no other
+  line's words, and no refusal, is only tested.
 - There's a line for each band that needs a soak, in order, with the time and the step of the soak
   that was found, and the minutes that are needed. It says "at least" exactly when a soak that counts
   has a wait. The words that name the band are only tested.
@@ -187,9 +214,9 @@ both refuse a firing, their reasons aren't compared.
   or its reason for a refusal, on drawn programs and damaged files.
 - Unpacking, by a round trip through the C writer, and by every change to one byte of a file.
 - Parsing the CSV, on drawn tables of limits.
-- The report's other words and figures, how a time is spelled, writing the lines out, and which of
-  the codes 2 to 5 is given. The whole command's rows, breaches and exit code are compared with
-  models on drawn firings and limits.
+- The report's other words and figures, how a length of time is spelled, writing the lines out, and
+  which of the codes 2 to 5 is given. The whole command's rows, breaches and exit code are compared
+  with models on drawn firings and limits.
 
 The longest firing, of a million steps, takes about a second and 130 MB, or two seconds against 200
 bands. If all 200 need a soak, that adds two seconds. Each million breaches adds about 25 MB.

@@ -26,3 +26,13 @@ Longest soak in peak (1200 to 1300 °C): 1:34:00 from step 4, needs 90 min.
 1 breach of the limits for porcelain (5 bands).
   whole firing: plans no soak of 300 min in binder (300 to 550 °C) before passing 600 °C
 REPORT
+
+# The examples of when to start.
+start_of() {
+  "$PROGRAM" kiln.fp "$1" --limits "$root/samples/limits.csv" --material porcelain --ready-by 06:00 |
+    grep '^To finish'
+}
+
+caveat='at the latest. It may still finish late, since a wait has no fixed length.'
+test "$(start_of 1)" = "To finish by 06:00, start by 22:12, 2 days before."
+test "$(start_of 2)" = "To finish by 06:00, start by 02:40, 1 day before, $caveat"
