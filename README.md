@@ -137,8 +137,9 @@ A row that only asks for a soak is still a band, so its temperatures count as co
 no higher than the material's maximum.
 
 ## What's proved
-The proofs begin with the programs as they were unpacked and the CSV's rows as they were parsed. They
-end at the report's lines and the exit code.
+The proofs begin once the programs have been unpacked and the CSV's rows parsed. They cover the steps,
+times, soaks and breaches that are worked out from those, the verdict, and exit codes 0 and 1.
+**Reading the files, and most of the printing, is only tested.** The list at the end has those gaps.
 
 **Unfolding** (src/expander_rules.stet says what a firing means)
 - The steps are those of the segments that run, in order, through every repeat and link. Each has the
@@ -162,45 +163,41 @@ end at the report's lines and the exit code.
 - If the limits are accepted, each of the material's rows is one of its bands, with all of that row's
   limits. Every other row is counted under its own material's name, and those counts and the bands
   add up to the number of rows. Which spellings count as the same material, which rows are skipped as
-  blank, and which files are accepted, is only tested.
-- A ramp is reported as too fast for a band exactly when it passes through some part of that band
-  faster than the band allows. Nothing but a ramp changes the temperature.
-- A step is reported for a band exactly when it's there in a gas that isn't allowed, waits where the
-  time is limited, or takes the firing past the band's time limit. A ramp's time there is that of the
-  band's degrees that it crosses, rounded up. NOTES.md says when a step on an edge is in the band.
-- The last step is reported for ending the firing in a band exactly when it ends above 20 °C, in that
-  band or on its edge, and the band has a time limit.
+  blank, and which files are accepted, is only tested. So is printing those names and counts.
+- A ramp breaches a band's rate exactly when it passes through some part of that band faster than the
+  band allows. Nothing but a ramp changes the temperature.
+- A step breaches a band's gases exactly when it's in the band with a gas that isn't allowed. NOTES.md
+  says when a step on an edge is in the band.
+- A step breaches a band's time limit exactly when it takes the firing past that limit, waits in the
+  band, or ends the firing there above 20 °C, edges included. A ramp's time in a band is rounded up.
 - In a firing with no breaches, every step ends in a gas that's allowed just below its temperature or
   just above it, even on a band's edge.
 - A firing has no breaches exactly when it has none of those faults, never reaches a temperature
-  outside every band, and gives every soak that's needed. The spans that are named for such
-  temperatures are only tested.
+  outside every band, and gives every soak that's needed. That each step outside the bands gets a
+  breach of its own, with the right temperatures, is only tested.
 
 **Soaks** (src/soaks_rules.stet says what one is)
-- The soak that's found for a band is one that the firing gives it, with every wait counted as no
-  time. None is longer, or as long and earlier, and none is found only if there's none.
-- A band is reported for its soak exactly when it needs one and gets none that's long enough.
+- If the firing gives a band any soak, the longest is found, with every wait counted as no time. Of
+  equally long ones, it's the earliest.
+- A band gets a breach for its soak exactly when it needs one and gets none that's long enough.
 - No step adds more to a soak than its own length, and no ramp more than its degrees in the band take.
   A firing never passes if the steps that reach a band take less time, all told, than its soak needs.
-- Filling in a band's soak never lets a firing pass that wouldn't have, and the same steps are reported
-  for the same faults in the same bands. That those breaches keep their words and order, and that the
-  ones for uncovered temperatures stay the same, is only tested.
+- Adding a soak to an existing row never lets a firing pass that wouldn't have, and the same steps
+  breach the same limits. That the breaches for temperatures outside the bands stay the same is only
+  tested. A new row can let a firing pass, since it covers its temperatures.
 
 **The report and the exit code**
 - The report is on the firing and the material that were asked for. It has a row for each step, in
-  order, and as many lines of breaches as there are breaches. Which step, band and fault each of
-  those lines names, and their order, is only tested.
+  order, and as many lines of breaches as were found.
 - A row has the `>` of a minimum exactly when a wait comes before it, and the finish is given as "at
   the earliest" exactly when the firing has a wait.
 - The line after the finish gives the last step's temperature exactly when that's above 20 °C.
 - After those comes a line with the start and its day, exactly when `--ready-by` is given. It says that
   the firing may still finish late exactly when there's a wait. That the option changes no other
   line's words, and no refusal, is only tested.
-- There's a line for each band that needs a soak, in order, with the time and the step of the soak
-  that was found, and the minutes that are needed. It says "at least" exactly when a soak that counts
-  has a wait. The words that name the band are only tested.
-- If there are other materials, the line before the verdict has an entry for each. The entries' words
-  and their order are only tested.
+- There's a line for each band that needs a soak, in order. It's about the soak that was found, and
+  gives its step and the minutes that are needed. It says "at least" exactly when a soak that counts
+  has a wait.
 - The report says "No breaches" exactly when the firing is within limits. Once the options are
   accepted, exit code 0 means that it is, and 1 that it isn't. That a good file gets as far as a
   verdict is only tested, since it also depends on the old reader.
@@ -211,12 +208,16 @@ both refuse a firing, their reasons aren't compared.
 
 **Only tested**
 - The C code, including that it comes to an end. Both readers have to give a separate model's steps,
-  or its reason for a refusal, on drawn programs and damaged files.
+  or its reason for a refusal, on random programs and damaged files.
 - Unpacking, by a round trip through the C writer, and by every change to one byte of a file.
-- Parsing the CSV, on drawn tables of limits.
-- The report's other words and figures, how a length of time is spelled, writing the lines out, and
-  which of the codes 2 to 5 is given. The whole command's rows, breaches and exit code are compared
-  with models on drawn firings and limits.
+- Parsing the CSV, on random tables of limits.
+- Which of the codes 2 to 5 is given, and writing the lines out.
+- The rest of what's printed, by examples, and against models on random firings and limits:
+  - each row's segment, times, temperatures, gas and action
+  - every time that's shown as hours, minutes and seconds, including the finish and each soak
+  - the step, band and fault that each breach names, their order, and the count in the verdict
+  - the names of programs, bands and materials
+  - that the line of other materials names each one, in order and with its count
 
 The longest firing, of a million steps, takes about a second and 130 MB, or two seconds against 200
 bands. If all 200 need a soak, that adds two seconds. Each million breaches adds about 25 MB.
