@@ -1,10 +1,7 @@
 # Notes
 
 ## Open questions
-- **How should `--ready-by` word the start of a firing that has a wait?** The plain "To finish by
-  06:00, start by 02:40, 1 day before." would treat a minimum finish as exact, against rule 4. No start
-  is sure to be early enough. So the start is counted back from the earliest finish, and the line ends
-  "1 day before, at the latest. It may still finish late, since a wait has no fixed length."
+None.
 
 ## Rules that must always hold
 1. The steps that I'm shown are the old reader's, in the same order and with the same values.
@@ -30,7 +27,7 @@
 - Settings are inherited in the order that steps run, so a repeat's second pass inherits from the end
   of its first, and a linked program inherits from the one that linked to it.
 - A link doesn't come back. The firing goes on in the other program, and the segments after a link
-  never run.
+  never run, and get no warning.
 - A firing of more than 1,000,000 steps is refused as too long.
 - A repeat's count is of the passes after the first. Repeats may nest or overlap.
 - Ramps run in whole seconds, so a ramp's time, and its time toward each band's limit, is rounded up.
@@ -45,8 +42,9 @@
   edge doesn't enter the band beyond.
 - The gas can be changed on an edge, to one that's allowed just below it or just above it. Any other
   is a breach of each band there that forbids it, even at the top of the highest band. A ramp that
-  goes nowhere is judged as such a switch.
+  goes nowhere is judged as such a switch. Ending on an edge isn't a hold there, as far as gases go.
 - A rate or a time that equals its limit is within it.
+- Each row has its own time limit, even if two share a name.
 - A step has a breach for each band that it breaks, on every pass of a repeat. A band's time limit is
   reported once, at the step that passes it.
 - The list of breaches is never cut short, and the limits file has no cap on its size.
