@@ -21,7 +21,7 @@ fn with_tool(scene: fn()) {
     program(3, [gas(:argon), heat(950, 93), wait(), hold(150), heat(1010, 60), heat(20, 198)]),
     program(4, [wait(), :link(4)]),
   ])
-  scenarios.run(main, autostart: false, files: [("limits.csv", limits)], () => {
+  scenarios.run(main, autostart: false, files: [("limits.csv", "{limits}\n")], () => {
     write_file("kiln.fp", file)
     scene()
   })
@@ -110,7 +110,21 @@ test "a name can't add a line to the report, or send an escape to the terminal" 
   })
 }
 
-// Fires program 1 against these rows of limits, and leaves out what's printed before the finish.
+// Fires program 1 against this file of limits, and leaves out what's printed before the finish.
+fn summary_for_file(
+  stored: List<Program>,
+  text: Str,
+  material: Str,
+  options: Str = "",
+) -> CommandResult {
+  write_file("kiln.fp", OldWriter.pack(stored))
+  write_file("limits.csv", text)
+  outcome = run_command("kiln.fp 1 --limits limits.csv --material '{material}' {options}")
+  finish_at = outcome.stdout.find_bytes("Finishes after") else return outcome
+  CommandResult { ..outcome, stdout: outcome.stdout[finish_at..] }
+}
+
+// The same, for these rows under the usual header.
 fn summary(
   stored: List<Program>,
   rows: Str,
@@ -118,11 +132,7 @@ fn summary(
   more_columns: Str = "",
   options: Str = "",
 ) -> CommandResult {
-  write_file("kiln.fp", OldWriter.pack(stored))
-  write_file("limits.csv", "{limits.lines()[0]}{more_columns}\n{rows}\n")
-  outcome = run_command("kiln.fp 1 --limits limits.csv --material '{material}' {options}")
-  finish_at = outcome.stdout.find_bytes("Finishes after") else return outcome
-  CommandResult { ..outcome, stdout: outcome.stdout[finish_at..] }
+  summary_for_file(stored, "{limits.lines()[0]}{more_columns}\n{rows}\n", material, options)
 }
 
 const porcelain = """
@@ -912,5 +922,49 @@ test "every row is applied, or counted as another material's" (drawn: List<Entry
     expect lines[..expected.size] == expected
     expect lines[expected.size].ends_with("for clay ({applied.size.with_noun("band")}).")
     expect lines[expected.size + 1..].flat_map(line => notes_of(line)) == applied
+  })
+}
+
+const sample_limits = "{limits.lines()[0]}\n{porcelain}\n"
+const cut_warning = "The limits don't end in a line break, so they may have been cut short."
+
+fn hydrogen_firing() -> List<Program> {
+  at_peak: List<Segment> = [gas(:hydrogen), hold(30), gas(:air)]
+  [program(1, [heat(600, 60), heat(1280, 120)] + at_peak + [heat(600, 120), heat(20, 50)])]
+}
+
+test "limits that were cut short of the peak's gases give a warning" with scenarios {
+  text = sample_limits[..sample_limits.size - 13]
+  stdout = """
+    Finishes after 33:06:00.
+
+    {cut_warning}
+    No breaches of the limits for porcelain (4 bands).
+
+    """
+  with_tool(() => {
+    expect summary_for_file(hydrogen_firing(), text, "porcelain") == CommandResult { stdout }
+  })
+}
+
+test "the warning of a cut comes between the soaks and the other materials" with scenarios {
+  rows = "stoneware,all,0,1250,,,,,\n{porcelain.replace("\n", ",\n")},90"
+  text = "{limits.lines()[0]},min_soak_minutes\n{rows}"
+  peak = "in peak (1200 to 1300 °C)"
+  stdout = """
+    Finishes after 33:06:00.
+
+    Longest soak {peak}: 0:40:00 from step 2, needs 90 min.
+    {cut_warning}
+    Other materials, not checked: stoneware (1 band).
+    3 breaches of the limits for porcelain (4 bands).
+      step 3 (program 1, segment 3): uses hydrogen {peak}, which allows only air, nitrogen
+      step 4 (program 1, segment 4): uses hydrogen {peak}, which allows only air, nitrogen
+      whole firing: plans no soak of 90 min {peak}
+
+    """
+  with_tool(() => {
+    expect summary_for_file(hydrogen_firing(), text, "porcelain")
+      == CommandResult { exit_code: 1, stdout }
   })
 }
