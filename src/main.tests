@@ -968,3 +968,49 @@ test "the warning of a cut comes between the soaks and the other materials" with
       == CommandResult { exit_code: 1, stdout }
   })
 }
+
+test "no cut inside a row of the limits goes unnoticed" with scenarios {
+  rows = "clay,low,0,600,150,150,,\"air oxygen\",,\nclay,top,600,999,60,50,120,air argon,90,1000\n"
+  whole = "{limits.lines()[0]}{soak_columns}\n{rows}".replace("\n", each("\n", "\r\n"))
+  with_tool(() => {
+    for size in 0..=whole.size {
+      outcome = summary_for_file([program(1, [])], whole[..size], "clay")
+      is_between_rows = whole[..size].ends_with("\n")
+      if is_between_rows {
+        expect not outcome.stdout.contains(cut_warning)
+      } else {
+        expect outcome.exit_code == 2 or outcome.stdout.contains(cut_warning)
+      }
+    }
+  })
+}
+
+test "leaving out the last line break adds the warning, and changes nothing else" (
+  moves: Moves,
+  rules: Rules,
+  has_crlf: Bool,
+  has_ready_by: Bool,
+) with scenarios {
+  lines = each(
+    limits_of(rules),
+    "{limits.lines()[0]}\nclay,all,0,99,,,,",
+    "{limits.lines()[0]},min_soak_minutes\nclay,all,0,99,,,,,\"1\"",
+  )
+  line_break = if has_crlf { "\r\n" } else { "\n" }
+  text = lines.lines().join(line_break)
+  stored: List<Program> = [program(1, segments_of(moves))]
+  options = if has_ready_by { "--ready-by 06:00" } else { "" }
+  command = "kiln.fp 1 --limits limits.csv --material clay {options}"
+  with_tool(() => {
+    write_file("kiln.fp", OldWriter.pack(stored))
+    write_file("limits.csv", text + line_break)
+    whole = run_command(command)
+    var expected = whole.stdout.lines().map(line => "{line}")
+    at = expected.find_where(line => line.starts_with("Other") or line.contains("limits for clay"))
+      else panic("every report has a verdict")
+    expected.insert(at, cut_warning)
+
+    write_file("limits.csv", text)
+    expect run_command(command) == CommandResult { ..whole, stdout: "{expected.join("\n")}\n" }
+  })
+}
