@@ -1,7 +1,9 @@
 # Notes
 
 ## Open questions
-None.
+- **Should limits that end in a carriage return, with no line feed after it, be accepted?** They get no
+  warning of a cut, but only LF and CR LF end a row. So they're refused with exit 2, as is any other
+  lone carriage return outside quotes.
 
 ## Rules that must always hold
 1. The steps that I'm shown are the old reader's, in the same order and with the same values.
@@ -20,6 +22,8 @@ None.
 11. Asking for a soak never removes or changes another breach.
 12. Giving a valid `--ready-by` adds one line to the report. It changes no other line, and never the
     exit code.
+13. Leaving out the limits' last line break adds one line to the report, which warns that they may
+    have been cut short. It changes no other line, and never the exit code.
 
 ## Other rules
 - The packed format is the one in legacy/fprog.h.

@@ -89,6 +89,14 @@ It names each of them once, in the order of their first rows and spelled as ther
 rows. A line break in the name of a material or a band refuses the limits, since stray quotes may have
 joined several rows into one.
 
+**Limits that were cut short can pass a bad firing.** Some spreadsheets leave out the last line break,
+so limits without one aren't refused. The report has this line instead, straight before the line of
+other materials, or before the verdict if there's none. It's no breach.
+
+    The limits don't end in a line break, so they may have been cut short.
+
+A cut between rows can't be seen, and gets no warning.
+
 Ramps run in whole seconds, and a ramp's time in a band is rounded up. That can add as much as a
 second for each ramp. So 70 degrees at 140 °C/h meets a limit of 30 minutes as one ramp, but as ramps
 of 1 and 69 degrees it's a second over.
@@ -198,6 +206,8 @@ times, soaks and breaches that are worked out from those, the verdict, and exit 
 - There's a line for each band that needs a soak, in order. It's about the soak that was found, and
   gives its step and the minutes that are needed. It says "at least" exactly when a soak that counts
   has a wait.
+- After those comes the warning of a cut, exactly when the limits' last character is neither a line
+  feed nor a carriage return. That leaving out the last line break changes nothing else is only tested.
 - The report says "No breaches" exactly when the firing is within limits. Once the options are
   accepted, exit code 0 means that it is, and 1 that it isn't. That a good file gets as far as a
   verdict is only tested, since it also depends on the old reader.

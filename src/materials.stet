@@ -26,7 +26,12 @@ pub data Band {
 pub fn Band.allows(self, gas: Gas) -> Bool { @gases?.has(gas) else true }
 
 // `others` has the rest of the file's materials, in the order of their first rows.
-pub data Material { name: Text, bands: List<Band>, others: List<OtherMaterial> }
+pub data Material {
+  name: Text,
+  bands: List<Band>,
+  others: List<OtherMaterial>,
+  may_be_cut_short: Bool,  // The file doesn't end in a line break.
+}
 
 pub data OtherMaterial { name: Text, row_count: Size }
 
@@ -90,6 +95,11 @@ pub fn read(text: Str, name: Str) -> Material {
       and result.bands.size + result.others.sum(other => other.row_count) == rows.size
   }
 
+  // A file that stops partway through a line is never taken to be whole.
+  claim if succeeds {
+    result.may_be_cut_short == (text.bytes.last() is not some('\n' | '\r'))
+  }
+
   rows = read_rows(text) catch e {
     fail match e {
       BadLimits(bad) => bad
@@ -104,7 +114,8 @@ pub fn read(text: Str, name: Str) -> Material {
     fail BadLimits { message: "there are no limits for \"{name}\"" }
   }
 
-  Material { name, bands, others: others_of(rows, key) }
+  may_be_cut_short = not text.ends_with("\n") and not text.ends_with("\r")
+  Material { name, bands, others: others_of(rows, key), may_be_cut_short }
 }
 
 // A row whose name doesn't match is another material's. So case is ignored, and so are invisible

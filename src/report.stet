@@ -19,15 +19,15 @@ pub fn write<E>(
   proved require found == breaches.find(planned.stages, material.bands)
   proved require found.is_empty() == breaches.keeps_limits(planned.stages, material.bands)
 
-  // There's a line for every stage, any start that's asked for, every soak that's needed and every
-  // breach.
+  // There's a line for every stage, any start that's asked for, every soak that's needed, any
+  // warning of a cut and every breach.
   claim if succeeds {
     emit.calls.size == heading_lines + verdict_at(planned, material, ready_by) + 1 + found.size
   }
 
   // The rows are in order, no minimum time is given as exact, a hot end is pointed out, the start
-  // and each soak are shown as they were worked out, and the verdict is right and comes straight
-  // after any other materials.
+  // and each soak are shown as they were worked out, limits that may have been cut short are
+  // pointed out, and the verdict is right and comes straight after any other materials.
   claim before emit(line, _) {
     belongs_at(line, emit.calls.size - heading_lines, planned, material, ready_by)
   }
@@ -59,6 +59,10 @@ pub fn write<E>(
     emit(soak_line(planned, band), print)
   }
 
+  if material.may_be_cut_short {
+    emit("The limits don't end in a line break, so they may have been cut short.", print)
+  }
+
   if not material.others.is_empty() { emit(others_line(material.others), print) }
   emit(verdict_line(found, material), print)
   for breach in found { emit(breach_line(breach, planned, material.bands), print) }
@@ -83,9 +87,14 @@ spec fn soaked_bands(material: Material) -> [Band] {
   material.bands.filter(band => band.soak is not none)
 }
 
+spec fn warning_at(planned: Timeline, material: Material, ready_by: TimeOfDay?) -> Int {
+  soaks_at(planned, ready_by) + soaked_bands(material).size
+}
+
 spec fn verdict_at(planned: Timeline, material: Material, ready_by: TimeOfDay?) -> Int {
-  soak_lines = soaked_bands(material).size
-  soaks_at(planned, ready_by) + soak_lines + if material.others.is_empty() { 0 } else { 1 }
+  warning_lines = if material.may_be_cut_short { 1 } else { 0 }
+  others_lines = if material.others.is_empty() { 0 } else { 1 }
+  warning_at(planned, material, ready_by) + warning_lines + others_lines
 }
 
 // Whether the line tells the truth for its position.
@@ -103,6 +112,10 @@ spec fn belongs_at(
 
   if at == verdict_at(planned, material, ready_by) - 1 and not material.others.is_empty() {
     return every other in material.others { line.contains(other_words(other)) }
+  }
+
+  if at == warning_at(planned, material, ready_by) and material.may_be_cut_short {
+    return line == "The limits don't end in a line break, so they may have been cut short."
   }
 
   if soaked_bands(material).get(at - soaks_at(planned, ready_by)) is some(band) {
