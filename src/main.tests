@@ -1,9 +1,10 @@
 // These tests run the real main, and the real C, on a simulated machine.
+import system
 import server/scenarios { CommandResult, run_command, start_command, write_file }
 import ./fixtures { gas, heat, hold, program, wait }
 import ./old_reader { OldReader }
 import ./old_writer { OldWriter }
-import ./programs { Program, Segment }
+import ./programs { Program, Rate, Segment }
 import ./schedule { TimeOfDay }
 import ./small_world { Moves, Need, Rule, segments_of }
 
@@ -1012,5 +1013,31 @@ test "leaving out the last line break adds the warning, and changes nothing else
 
     write_file("limits.csv", text)
     expect run_command(command) == CommandResult { ..whole, stdout: "{expected.join("\n")}\n" }
+  })
+}
+
+// It heats through the quartz inversion at this rate.
+fn glaze_firing(rate: Rate) -> List<Program> {
+  [program(1, [heat(600, rate), heat(1280, 120), hold(30), heat(600, 120), heat(20, 50)])]
+}
+
+const not_utf8 = "--material must be valid UTF-8 (see --help)"
+
+test "a name in Latin-1 is refused, and in UTF-8 it gets its own verdict" with scenarios {
+  rows = "{porcelain}\nporcelain Ö,all,0,600,,,,"
+  latin_1 = system.decode_file_name(concat(["porcelain ", [u8(0xd6)]]))
+  stdout = """
+    Finishes after 33:06:00.
+
+    Other materials, not checked: porcelain (4 bands).
+    3 breaches of the limits for porcelain Ö (1 band).
+      step 2 (program 1, segment 2): no band covers 600 to 1280 °C
+      step 3 (program 1, segment 3): no band covers 1280 °C
+      step 4 (program 1, segment 4): no band covers 600 to 1280 °C
+
+    """
+  with_tool(() => {
+    expect summary(glaze_firing(60), rows, "porcelain Ö") == CommandResult { exit_code: 1, stdout }
+    expect summary(glaze_firing(60), rows, latin_1) == stopped(2, not_utf8)
   })
 }

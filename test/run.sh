@@ -36,6 +36,11 @@ expect_text out 'heats at 100 °C/h in inversion'
 expect_exit 2 "$PROGRAM" missing 1 --limits limits.csv --material clay
 expect_text err 'no such file or folder'
 
+# In Latin-1, \326 is an O with two dots.
+expect_exit 2 "$PROGRAM" kiln.fp 1 --limits limits.csv --material "$(printf 'clay \326')"
+expect_text err '--material'
+test ! -s out
+
 expect_exit 3 "$PROGRAM" kiln.fp 2 --limits limits.csv --material clay
 expect_text err 'endless loop'
 
