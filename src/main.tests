@@ -1041,3 +1041,21 @@ test "a name in Latin-1 is refused, and in UTF-8 it gets its own verdict" with s
     expect summary(glaze_firing(60), rows, latin_1) == stopped(2, not_utf8)
   })
 }
+
+type HighByte = u8 where it >= 0x80
+
+test "a name is refused as not UTF-8 exactly when it isn't" (drawn: List<HighByte>) with scenarios {
+  // Cut off, too long, a surrogate, and past the end of Unicode.
+  invalid: List<List<u8>> = [[0xc3], [0xc0, 0xa0], [0xed, 0xa0, 0x80], [0xf4, 0x90, 0x80, 0x80]]
+
+  // The last two are also what a stray byte is shown as, and what it's passed to main as.
+  valid = ["Ö", "\u{fffd}", "\u{10fed6}"].map(text => copy text.bytes)
+  with_tool(() => {
+    for odd in [drawn.map(byte => u8(byte))] + invalid + valid {
+      for name in [concat([odd, "clay"]), concat(["cl", odd, "ay"]), concat(["clay", odd])] {
+        outcome = summary([program(1, [])], "clay,all,0,99,,,,", system.decode_file_name(name))
+        expect (outcome == stopped(2, not_utf8)) == (name.utf8() is none)
+      }
+    }
+  })
+}
