@@ -53,6 +53,7 @@
   reported once, at the step that passes it.
 - The list of breaches is never cut short, and the limits file has no cap on its size.
 - A run checks one material against one file of limits. An option that's given twice is refused.
+- A `--material` that isn't valid UTF-8 is refused with exit 2, before either file is read.
 - A row whose cells are all blank is skipped, and isn't counted as any material's.
 - A mistake in any row of the limits, or a column that's missing or unknown, refuses the whole file.
   Only `min_soak_minutes` and `soak_before_c` may be left out.

@@ -15,12 +15,16 @@ import ./report
 import ./schedule { TimeOfDay }
 import ./timeline
 
+// An argument's stray bytes arrive as characters that names ignore, so what's left could be another
+// material's name.
+type MaterialName = Text where system.raw_name_bytes(it).utf8() is not none, "must be valid UTF-8"
+
 // Prints the timeline of a packed furnace program, and checks it against a material's limits.
 data Options {
   file: cli.File,          // the packed programs
   program: ProgramNumber,  // the number of the program that starts the firing
   limits: cli.File,        // the engineers' limits
-  material: Text,          // the material that's being fired
+  material: MaterialName,  // the material that's being fired
   ready_by: TimeOfDay?,    // also say when to start, to finish by this time of day
 }
 

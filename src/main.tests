@@ -1021,7 +1021,7 @@ fn glaze_firing(rate: Rate) -> List<Program> {
   [program(1, [heat(600, rate), heat(1280, 120), hold(30), heat(600, 120), heat(20, 50)])]
 }
 
-const not_utf8 = "--material must be valid UTF-8 (see --help)"
+const not_utf8 = "--material: must be valid UTF-8 (see --help)"
 
 test "a name in Latin-1 is refused, and in UTF-8 it gets its own verdict" with scenarios {
   rows = "{porcelain}\nporcelain Ö,all,0,600,,,,"
