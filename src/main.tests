@@ -1059,3 +1059,34 @@ test "a name is refused as not UTF-8 exactly when it isn't" (drawn: List<HighByt
     }
   })
 }
+
+// The sample's rows for another material, which its quartz inversion row spells its own way.
+fn respelled(name: Str, in_inversion: Str) -> Text {
+  porcelain.replace("porcelain,quartz", "{in_inversion},quartz").replace("porcelain", name)
+}
+
+fn too_fast_for(name: Str, others: Str) -> CommandResult {
+  stdout = """
+    Finishes after 28:16:00.
+
+    Other materials, not checked: {others}.
+    1 breach of the limits for {name} (4 bands).
+      step 1 (program 1, segment 1): heats at 120 °C/h in quartz inversion (550 to 600 °C), where the limit is 60 °C/h
+
+    """
+  CommandResult { exit_code: 1, stdout }
+}
+
+test "a low curled quote doesn't hide a row from its material" with scenarios {
+  rows = """
+    {respelled("Ton “W”", "Ton „W“")}
+    Ton ‚W‘,all,0,1300,,,,
+    Ton 'W',all,0,1300,,,,
+    Ton «W»,all,0,1300,,,,
+    """
+  name = each("Ton “W”", "Ton „W\u{201f}")
+  with_tool(() => {
+    expect summary(glaze_firing(120), rows, name)
+      == too_fast_for(name, "Ton ‚W‘ (2 bands), Ton «W» (1 band)")
+  })
+}
