@@ -90,6 +90,15 @@ test "nor does a curled quote, a minus sign, or another form of any letter or nu
   }
 }
 
+test "of Unicode's quotation marks, just the curled and full-width ones count as plain ones" {
+  (plain, alike) = each(
+    ("\"", "\u{201c}\u{201d}\u{201e}\u{201f}\u{ff02}"),
+    ("'", "\u{2018}\u{2019}\u{201a}\u{201b}\u{ff07}"),
+  )
+  expect chars_with("Quotation_Mark").filter(char => is_one_material("a{plain}b", "a{char}b"))
+    == "{plain}{alike}".char_list()
+}
+
 test "names that are spelled differently stay apart" {
   expect not is_one_material(
     "low-fire 2",
