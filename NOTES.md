@@ -62,6 +62,8 @@
 - Case is ignored in the names of materials and gases. In a material's, so are invisible characters,
   the kind or amount of space between words, the kind of dash, curled quotes, and forms such as
   subscripts and full-width letters (Al₂O₃ is Al2O3). Any other spelling is another material.
+- The curled quotes `“`, `”`, `„` and `‟` count as `"`, and `‘`, `’`, `‚` and `‛` as `'`. Angle quotes
+  are another spelling.
 - A soak is one unbroken stretch in a band, edges included, in a gas that the band's own row allows.
   Each ramp's time toward it is rounded down, and a wait counts as no time. A band whose longest soak
   is shorter than its `min_soak_minutes` gives one breach, after all the others.

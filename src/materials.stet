@@ -134,8 +134,8 @@ fn plain_form(char: Char) -> Char? {
   category = unicode.category(char)
   if char.is_space() { return ' ' }
   if category is :dash_punctuation or char == '−' { return '-' }
-  if char is '‘' | '’' { return '\'' }
-  if char is '“' | '”' { return '"' }
+  if char is '‘' | '’' | '‚' | '‛' { return '\'' }
+  if char is '“' | '”' | '„' | '\u{201f}' { return '"' }
   if category is :format or unicode.is_default_ignorable(char) or char.is_unsafe_to_print() {
     return none
   }
