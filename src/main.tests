@@ -1090,3 +1090,19 @@ test "a low curled quote doesn't hide a row from its material" with scenarios {
       == too_fast_for(name, "Ton ‚W‘ (2 bands), Ton «W» (1 band)")
   })
 }
+
+test "nor do Turkish capitals" with scenarios {
+  (name, capitals, other, other_capitals) =
+    each(("çini", "ÇİNİ", "kırmızı", "KIRMIZI"), ("kırmızı", "KIRMIZI", "çini", "ÇİNİ"))
+  rows = """
+    {respelled(name, capitals)}
+    {other_capitals},all,0,1300,,,,
+    {other},all,0,1300,,,,
+    cini,all,0,1300,,,,
+    """
+  asked = each(name, capitals)
+  with_tool(() => {
+    expect summary(glaze_firing(120), rows, asked)
+      == too_fast_for(asked, "{other_capitals} (2 bands), cini (1 band)")
+  })
+}
