@@ -99,6 +99,46 @@ test "of Unicode's quotation marks, just the curled and full-width ones count as
     == "{plain}{alike}".char_list()
 }
 
+test "no letter's case splits a material in two" {
+  for char in chars_with("Cased") {
+    name = "a{char}b"
+    expect is_one_material(name, unicode.upper(name)) and is_one_material(name, unicode.lower(name))
+  }
+}
+
+// Unicode sorts the marks that go below a letter ahead of those above, such as the dot of İ.
+table Mark  | sign: Str {
+  dot_above | "\u{307}"
+  acute     | "\u{301}"
+  dot_below | "\u{323}"
+  ogonek    | "\u{328}"
+  unseen    | "\u{200b}"
+}
+
+test "i is one letter in either case, dotted or not, whatever marks it has" (marks: List<Mark>) {
+  signs = marks.map(mark => mark.sign).join("")
+  for letter in ["i", "I", "İ", "ı"] {
+    name = "k{letter}{signs}l"
+    for spelling in [
+      name,
+      unicode.nfc(name),
+      unicode.nfd(name),
+      unicode.lower(name),
+      unicode.upper(name),
+    ] {
+      expect is_one_material("ki{signs}l", spelling)
+    }
+  }
+}
+
+test "every accent counts, except the dot of an i" {
+  marks = chars_with("Mark").filter(mark => not unicode.is_default_ignorable(mark))
+  expect marks.filter(mark => is_one_material("i", "i{mark}")) == ['\u{307}']
+
+  name = each("c", "iz", "í")
+  expect marks.filter(mark => is_one_material(name, "{name}{mark}")) == []
+}
+
 test "names that are spelled differently stay apart" {
   expect not is_one_material(
     "low-fire 2",
