@@ -24,6 +24,7 @@
     exit code.
 13. Leaving out the limits' last line break adds one line to the report, which warns that they may
     have been cut short. It changes no other line, and never the exit code.
+14. Names that count as one material go on doing so. A new rule of spelling never splits them.
 
 ## Other rules
 - The packed format is the one in legacy/fprog.h.
@@ -64,6 +65,8 @@
   subscripts and full-width letters (Al₂O₃ is Al2O3). Any other spelling is another material.
 - The curled quotes `“`, `”`, `„` and `‟` count as `"`, and `‘`, `’`, `‚` and `‛` as `'`. Angle quotes
   are another spelling.
+- `i`, `I`, `İ` and `ı` are one letter in a material's name, whatever the language, and even if the dot
+  is typed as a separate character. Other accents count, so `cini` isn't `çini`.
 - A soak is one unbroken stretch in a band, edges included, in a gas that the band's own row allows.
   Each ramp's time toward it is rounded down, and a wait counts as no time. A band whose longest soak
   is shorter than its `min_soak_minutes` gives one breach, after all the others.

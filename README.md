@@ -89,6 +89,10 @@ It names each of them once, in the order of their first rows and spelled as ther
 rows. A line break in the name of a material or a band refuses the limits, since stray quotes may have
 joined several rows into one.
 
+Case, spacing, curled quotes and the like are ignored in a material's name, and `i`, `I`, `İ` and `ı`
+count as one letter. NOTES.md has the whole list. **Two materials whose names differ only in what's
+ignored share their bands,** as `mix 10²` and `mix 102` do.
+
 **Limits that were cut short can pass a bad firing.** Some spreadsheets leave out the last line break,
 so limits without one aren't refused. The report has this line instead, straight before the line of
 other materials, or before the verdict if there's none. It's no breach.

@@ -126,7 +126,28 @@ fn key_of(name: Str) -> Text {
     if plain_form(char) is some(shown) { plain.push_char(shown) }
   }
 
-  unicode.name_key(plain.words().list().join(" "))
+  with_one_i(unicode.name_key(plain.words().list().join(" ")))
+}
+
+const dot_above: Char = '\u{307}'
+
+// Folding case leaves ı as it is, and turns İ into an i and a separate dot. This makes both an i.
+fn with_one_i(take folded: Text) -> Text {
+  if folded.is_ascii() { return folded }
+
+  var key = "", is_over_i = false
+  for char in unicode.nfd(folded.replace("ı", "i")).chars {
+    if char == dot_above and is_over_i { continue }
+    is_over_i = char == 'i' or (is_over_i and goes_before_dot(char))
+    key.push_char(char)
+  }
+
+  key
+}
+
+// Whether it's a mark that Unicode sorts between a letter and its dot, as it does those below.
+fn goes_before_dot(char: Char) -> Bool {
+  not unicode.is_letter(char) and unicode.nfd("{dot_above}{char}") == "{char}{dot_above}"
 }
 
 // The character as a keyboard has it, or none if it's invisible.
