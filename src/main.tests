@@ -1106,3 +1106,30 @@ test "nor do Turkish capitals" with scenarios {
       == too_fast_for(asked, "{other_capitals} (2 bands), cini (1 band)")
   })
 }
+
+test "blank rows of any length are skipped, above the header and below it" with scenarios {
+  rows = porcelain.lines()
+  text = each(
+    "{sample_limits} \n",
+    " \n,,,,,,,\n{limits.lines()[0]}\n{rows[0]}\n\t\n{rows[1]}\n,,\n{rows[2]}\n{rows[3]}\n,,,,,,,,,\n \n",
+  )
+  stdout = "Finishes after 33:06:00.\n\nNo breaches of the limits for porcelain (4 bands).\n"
+  with_tool(() => {
+    expect summary_for_file(glaze_firing(60), text, "porcelain") == CommandResult { stdout }
+  })
+}
+
+test "a short row is refused, by a line number that counts blank rows" with scenarios {
+  text = " \n{sample_limits},,\nporcelain,cooling\n"
+  with_tool(() => {
+    expect summary_for_file(glaze_firing(60), text, "porcelain")
+      == stopped(2, "limits.csv: a row has a different number of cells than the header, on line 8")
+  })
+}
+
+test "limits with nothing but blank rows are refused" with scenarios {
+  with_tool(() => {
+    expect summary_for_file(glaze_firing(60), " \n,,\n", "porcelain")
+      == stopped(2, "limits.csv: the column \"material\" is missing")
+  })
+}
