@@ -25,6 +25,7 @@
 13. Leaving out the limits' last line break adds one line to the report, which warns that they may
     have been cut short. It changes no other line, and never the exit code.
 14. Names that count as one material go on doing so. A new rule of spelling never splits them.
+15. Adding or removing blank rows never changes the verdict or the exit code.
 
 ## Other rules
 - The packed format is the one in legacy/fprog.h.
@@ -55,7 +56,9 @@
 - The list of breaches is never cut short, and the limits file has no cap on its size.
 - A run checks one material against one file of limits. An option that's given twice is refused.
 - A `--material` that isn't valid UTF-8 is refused with exit 2, before either file is read.
-- A row whose cells are all blank is skipped, and isn't counted as any material's.
+- A row whose cells are all blank is skipped, however many it has, above the header or below it. It
+  isn't counted as any material's, but line numbers in messages count it. Any other row with the wrong
+  number of cells is refused, and so are limits with nothing but blank rows.
 - A mistake in any row of the limits, or a column that's missing or unknown, refuses the whole file.
   Only `min_soak_minutes` and `soak_before_c` may be left out.
 - A line break in the name of a band or a material is such a mistake, even at the name's start or end.

@@ -224,7 +224,8 @@ both refuse a firing, their reasons aren't compared.
 - The C code, including that it comes to an end. Both readers have to give a separate model's steps,
   or its reason for a refusal, on random programs and damaged files.
 - Unpacking, by a round trip through the C writer, and by every change to one byte of a file.
-- Parsing the CSV, on random tables of limits.
+- Parsing the CSV, on random tables of limits, and that blank rows change nothing but line numbers.
+- Refusing a `--material` that isn't UTF-8, on random bytes.
 - Which of the codes 2 to 5 is given, and writing the lines out.
 - The rest of what's printed, by examples, and against models on random firings and limits:
   - each row's segment, times, temperatures, gas and action
