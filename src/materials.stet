@@ -133,7 +133,7 @@ const dot_above: Char = '\u{307}'
 
 // Folding case leaves ı as it is, and turns İ into an i and a separate dot. This makes both an i.
 fn with_one_i(take folded: Text) -> Text {
-  if folded.is_ascii() { return folded }
+  if not folded.contains("ı") and not folded.contains("{dot_above}") { return folded }
 
   var key = "", is_over_i = false
   for char in unicode.nfd(folded.replace("ı", "i")).chars {
@@ -142,13 +142,11 @@ fn with_one_i(take folded: Text) -> Text {
     key.push_char(char)
   }
 
-  key
+  unicode.name_key(key)  // This puts the accents back on their letters, as they are in `folded`.
 }
 
 // Whether it's a mark that Unicode sorts between a letter and its dot, as it does those below.
-fn goes_before_dot(char: Char) -> Bool {
-  not unicode.is_letter(char) and unicode.nfd("{dot_above}{char}") == "{char}{dot_above}"
-}
+fn goes_before_dot(char: Char) -> Bool { unicode.nfd("{dot_above}{char}") == "{char}{dot_above}" }
 
 // The character as a keyboard has it, or none if it's invisible.
 fn plain_form(char: Char) -> Char? {

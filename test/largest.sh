@@ -30,6 +30,12 @@ seq 200000 | sed 's/.*/grade &,all,0,9,,,,/' >> limits.csv
 expect 255 0 'grade 199999 (1 band), grade 200000 (1 band).'
 test "$(grep '^Other materials' out | tr -cd '(' | wc -c)" -eq 200000
 
+# Nor do half a million blank rows on each side change it.
+yes ' ,,' | head -n 500000 > blanks
+cat blanks limits.csv blanks > padded.csv
+"$PROGRAM" largest.fp 255 --limits padded.csv --material clay > padded_out
+cmp out padded_out
+
 # One soak that lasts for all of the longest firing, and is just long enough.
 hours=$((65535 * 1000000 - 20))
 header=$(head -n 1 limits.csv)
