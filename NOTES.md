@@ -1,10 +1,5 @@
 # Notes
 
-## Open questions
-- **Should limits that end in a carriage return, with no line feed after it, be accepted?** They get no
-  warning of a cut, but only LF and CR LF end a row. So they're refused with exit 2, as is any other
-  lone carriage return outside quotes.
-
 ## Rules that must always hold
 1. The steps that I'm shown are the old reader's, in the same order and with the same values.
 2. A ramp is checked against every temperature band that it passes through, not just those at its
@@ -56,6 +51,8 @@
 - The list of breaches is never cut short, and the limits file has no cap on its size.
 - A run checks one material against one file of limits. An option that's given twice is refused.
 - A `--material` that isn't valid UTF-8 is refused with exit 2, before either file is read.
+- Rows end in LF or CR LF. A lone carriage return outside quotes refuses the limits, even as their
+  last character.
 - A row whose cells are all blank is skipped, however many it has, above the header or below it. It
   isn't counted as any material's, but line numbers in messages count it. Any other row with the wrong
   number of cells is refused, and so are limits with nothing but blank rows.
