@@ -1,7 +1,7 @@
 import ./fixtures { gas, heat, hold, steps_of, wait }
 import ./materials { SoakNeed }
 import ./programs { Segment }
-import ./small_world { Moves, Rule, model, segments_of }
+import ./small_world { Moves, Rule, model_breaches, segments_of }
 import ./timeline
 
 const anywhere = Band { name: "any", from: 0, to: 2000 }
@@ -119,16 +119,7 @@ test "a band for every degree is checked within the time limit" {
 }
 
 test "the breaches are those of a walk through each degree" (moves: Moves, rules: List<Rule>) {
-  bands = rules.map(rule => Band {
-    name: "band",
-    from: rule.from,
-    to: rule.from + rule.width,
-    max_heating: rule.heating,
-    max_cooling: rule.cooling,
-    max_minutes: rule.minutes,
-    gases: if rule.gas is some(only) { some([only]) } else { none },
-  })
-
+  bands = rules.map(rule => rule.band())
   var noted = List<Text>()
   for breach in find(timeline.plan(steps_of(segments_of(moves))).stages, bands) {
     match breach {
@@ -141,5 +132,5 @@ test "the breaches are those of a walk through each degree" (moves: Moves, rules
     }
   }
 
-  expect noted.sorted() == model(moves, rules).keys().sorted()
+  expect noted.sorted() == model_breaches(moves, rules).keys().sorted()
 }

@@ -6,7 +6,10 @@ import ./old_reader { OldReader }
 import ./old_writer { OldWriter }
 import ./programs { Program, Rate, Segment }
 import ./schedule { TimeOfDay }
-import ./small_world { Moves, Need, Rule, segments_of }
+import ./small_world {
+  Moves, Need, Rule, model_breaches, model_clock, model_soak, model_start, model_timeline,
+  segments_of,
+}
 
 const limits = """
   material,band,from_c,to_c,max_heating_c_per_h,max_cooling_c_per_h,max_minutes,gases
@@ -644,51 +647,6 @@ test "a reader that goes away ends the tool with 141" with scenarios {
   })
 }
 
-fn model_clock(seconds: Int) -> Text {
-  hours = seconds / 3600
-  minutes = (seconds - hours * 3600) / 60
-  "{hours}:{minutes.zero_pad(2)}:{(seconds - hours * 3600 - minutes * 60).zero_pad(2)}"
-}
-
-// The timeline's rows and its finish, with one space between words.
-fn model_timeline(moves: Moves) -> List<Text> {
-  var lines = List<Text>(), now = 0, has_waited = false, temperature = 20, atmosphere = "air"
-  for at, move in moves {
-    from = temperature
-    var seconds = 0
-    action = match move {
-      :ramp(target, pace) => {
-        temperature = target
-        while seconds * pace < (target - from).abs() * 3600 { seconds += 1 }
-        "ramp at {pace} °C/h"
-      }
-      :stay(minutes) => {
-        seconds = minutes * 60
-        "hold for {minutes} min"
-      }
-      :switch_to(chosen) => {
-        atmosphere = chosen.name
-        "switch gas"
-      }
-      :pause => "wait for the operator"
-    }
-
-    start = if has_waited { ">={model_clock(now)}" } else { model_clock(now) }
-    length = if move is :pause { "open" } else { model_clock(seconds) }
-    lines.push("{at + 1} 1/{at + 1} {start} {length} {from} {temperature} {atmosphere} {action}")
-    now += seconds
-    if move is :pause { has_waited = true }
-  }
-
-  caveat = if has_waited { " at the earliest, since a wait has no fixed length" } else { "" }
-  lines += ["", "Finishes after {model_clock(now)}{caveat}."]
-  if temperature > 20 {
-    lines.push("Ends at {temperature} °C, and cooling from there isn't checked.")
-  }
-
-  lines + [""]
-}
-
 // Each of clay's rows is named by its position, and follows one of glass's that nothing could keep.
 fn limits_of(rules: [Rule]) -> Text {
   var text = "{limits.lines()[0]}\n"
@@ -703,7 +661,7 @@ fn limits_of(rules: [Rule]) -> Text {
   text
 }
 
-// Reads a printed breach back, into the notes that small_world.model makes.
+// Reads a printed breach back, into the notes that `model_breaches` makes.
 fn notes_of(line: Str) -> List<Text> {
   words = line.words().list()
   at = number_at(words, 1) - 1
@@ -734,7 +692,7 @@ test "the output and the exit code are the models'" (moves: Moves, drawn: Rules)
   // Without these two, which cover the whole world, few firings would be within limits.
   low = Rule { from: 17, width: 4, heating: none, cooling: none, minutes: none, gas: none }
   rules = each(drawn[..] + [], [low, Rule { ..low, from: 21 }] + drawn)
-  notes = small_world.model(moves, rules).keys()
+  notes = model_breaches(moves, rules).keys()
   file = OldWriter.pack([program(1, segments_of(moves))])
   with_tool(() => {
     write_file("kiln.fp", file)
@@ -781,7 +739,7 @@ test "asking for soaks adds the model's lines, and changes no others" (
     passing = if before.is_empty() { "" } else { " before passing {before} °C" }
     place = "in <{index}> ({rule.from} to {rule.from + rule.width} °C){passing}"
     var length = "none", seconds = 0
-    if small_world.model_soak(moves, rule, need) is some(soak) {
+    if model_soak(moves, rule, need) is some(soak) {
       seconds = soak.seconds
       length = "{if soak.is_minimum { "at least " } else { "" }}{model_clock(seconds)} from step {soak.step}"
     }
@@ -811,32 +769,6 @@ test "asking for soaks adds the model's lines, and changes no others" (
       stdout: "{expected.join("\n")}\n",
     }
   })
-}
-
-// Turns a clock back a minute at a time, until the firing fits.
-fn model_start(ready_by: TimeOfDay, seconds: Int) -> Text {
-  var hour = Int(ready_by.hour), minute = Int(ready_by.minute), days = 0, allowed = 0
-  while allowed < seconds {
-    allowed += 60
-    minute -= 1
-    if minute < 0 {
-      minute = 59
-      hour -= 1
-    }
-
-    if hour < 0 {
-      hour = 23
-      days += 1
-    }
-  }
-
-  day = match days {
-    0 => "the same day"
-    1 => "1 day before"
-    else => "{days} days before"
-  }
-
-  "{hour.zero_pad(2)}:{minute.zero_pad(2)}, {day}"
 }
 
 // The drawn moves only take minutes, so a hold of up to three days comes before them.

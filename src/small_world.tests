@@ -1,6 +1,9 @@
-// Drawn firings and limits, with a slow model of their breaches that shares no code with the check.
+// Drawn firings and limits, with slow models of their breaches, soaks, timeline and start. The
+// models share no code with the program.
 import ./fixtures { gas, heat, hold, wait }
+import ./materials { Band }
 import ./programs { Gas, Segment }
+import ./schedule { TimeOfDay }
 
 // The model's world is a few degrees around room temperature, so that edges often meet. A degree
 // takes about a minute, and at most of these rates that isn't a whole number of seconds, so
@@ -12,6 +15,15 @@ pub type Short = Int where 0 <= it <= 6
 pub type Move = ramp(Near, Pace) | stay(Short) | switch_to(Gas) | pause
 pub type Moves = List<Move> where it.size <= 8
 
+pub fn segments_of(moves: Moves) -> List<Segment> {
+  moves.map(move => match move {
+    :ramp(target, pace) => heat(target, pace)
+    :stay(minutes) => hold(minutes)
+    :switch_to(chosen) => gas(chosen)
+    :pause => wait()
+  })
+}
+
 pub data Rule {
   from: Near,
   width: Width,
@@ -19,6 +31,18 @@ pub data Rule {
   cooling: Pace?,
   minutes: Short?,
   gas: Gas?,
+}
+
+pub fn Rule.band(self) -> Band {
+  Band {
+    name: "band",
+    from: @from,
+    to: @from + @width,
+    max_heating: @heating,
+    max_cooling: @cooling,
+    max_minutes: @minutes,
+    gases: if @gas is some(only) { some([only]) } else { none },
+  }
 }
 
 // Whether there are rules for this doubled temperature, and none of them asks for another gas.
@@ -29,7 +53,7 @@ fn permits(rules: [Rule], point: Int, atmosphere: Gas) -> Bool {
 
 // Walks the firing a degree at a time, and notes what's wrong at each. It doubles temperatures, so
 // that an odd one stands for those between two whole degrees.
-pub fn model(moves: Moves, rules: [Rule]) -> Set<Text> {
+pub fn model_breaches(moves: Moves, rules: [Rule]) -> Set<Text> {
   var noted = Set<Text>(), now = 40, atmosphere = Gas.air, spent = List.filled(rules.size, 0)
   for at, move in moves {
     if move is :switch_to(chosen) { atmosphere = chosen }
@@ -150,11 +174,73 @@ pub fn model_soak(moves: Moves, rule: Rule, need: Need) -> ModelSoak? {
   soaks.min_by(soak => (-soak.seconds, soak.step))
 }
 
-pub fn segments_of(moves: Moves) -> List<Segment> {
-  moves.map(move => match move {
-    :ramp(target, pace) => heat(target, pace)
-    :stay(minutes) => hold(minutes)
-    :switch_to(chosen) => gas(chosen)
-    :pause => wait()
-  })
+pub fn model_clock(seconds: Int) -> Text {
+  hours = seconds / 3600
+  minutes = (seconds - hours * 3600) / 60
+  "{hours}:{minutes.zero_pad(2)}:{(seconds - hours * 3600 - minutes * 60).zero_pad(2)}"
+}
+
+// The timeline's rows and its finish, with one space between words.
+pub fn model_timeline(moves: Moves) -> List<Text> {
+  var lines = List<Text>(), now = 0, has_waited = false, temperature = 20, atmosphere = "air"
+  for at, move in moves {
+    from = temperature
+    var seconds = 0
+    action = match move {
+      :ramp(target, pace) => {
+        temperature = target
+        while seconds * pace < (target - from).abs() * 3600 { seconds += 1 }
+        "ramp at {pace} °C/h"
+      }
+      :stay(minutes) => {
+        seconds = minutes * 60
+        "hold for {minutes} min"
+      }
+      :switch_to(chosen) => {
+        atmosphere = chosen.name
+        "switch gas"
+      }
+      :pause => "wait for the operator"
+    }
+
+    start = if has_waited { ">={model_clock(now)}" } else { model_clock(now) }
+    length = if move is :pause { "open" } else { model_clock(seconds) }
+    lines.push("{at + 1} 1/{at + 1} {start} {length} {from} {temperature} {atmosphere} {action}")
+    now += seconds
+    if move is :pause { has_waited = true }
+  }
+
+  caveat = if has_waited { " at the earliest, since a wait has no fixed length" } else { "" }
+  lines += ["", "Finishes after {model_clock(now)}{caveat}."]
+  if temperature > 20 {
+    lines.push("Ends at {temperature} °C, and cooling from there isn't checked.")
+  }
+
+  lines + [""]
+}
+
+// Turns a clock back a minute at a time, until the firing fits.
+pub fn model_start(ready_by: TimeOfDay, seconds: Int) -> Text {
+  var hour = Int(ready_by.hour), minute = Int(ready_by.minute), days = 0, allowed = 0
+  while allowed < seconds {
+    allowed += 60
+    minute -= 1
+    if minute < 0 {
+      minute = 59
+      hour -= 1
+    }
+
+    if hour < 0 {
+      hour = 23
+      days += 1
+    }
+  }
+
+  day = match days {
+    0 => "the same day"
+    1 => "1 day before"
+    else => "{days} days before"
+  }
+
+  "{hour.zero_pad(2)}:{minute.zero_pad(2)}, {day}"
 }

@@ -1,5 +1,5 @@
 import ./fixtures { gas, heat, hold, steps_of, wait }
-import ./programs { Gas, Segment }
+import ./programs { Segment }
 import ./small_world { Move, Moves, Need, Rule, model_soak, segments_of }
 
 const binder = Band { name: "binder", from: 300, to: 400, gases: some([:air, :oxygen]) }
@@ -60,12 +60,11 @@ test "a firing starts out above 19 °C" {
 }
 
 fn agrees_with_model(moves: Moves, rule: Rule, need: Need) -> Bool {
-  gases: List<Gas>? = if rule.gas is some(only) { some([only]) } else { none }
-  band = Band { name: "band", from: rule.from, to: rule.from + rule.width, gases }
-  soaks_of(segments_of(moves), need.before(rule), band) == match model_soak(moves, rule, need) {
-    some(soak) => found(soak.step - 1, soak.seconds, soak.is_minimum)
-    none => no_soak
-  }
+  soaks_of(segments_of(moves), need.before(rule), rule.band())
+    == match model_soak(moves, rule, need) {
+      some(soak) => found(soak.step - 1, soak.seconds, soak.is_minimum)
+      none => no_soak
+    }
 }
 
 test "the soak is that of a walk through each second" (moves: Moves, rule: Rule, need: Need) {
