@@ -1,9 +1,6 @@
-import ./fixtures { heat, hold, program, steps_of }
-import ./old_writer { OldWriter }
+import ./fixtures { file_of, heat, hold, steps_of }
 import ./programs { Segment }
 import ./steps { Place }
-
-fn file_of(segments: List<Segment>) -> List<u8> { OldWriter.pack([program(1, segments)]) }
 
 fn complaint(segments: List<Segment>) -> Text {
   file = file_of(segments)

@@ -1,8 +1,9 @@
-// Short ways to write programs in tests.
+// Short ways to write programs and limits in tests.
 import crc
 import ./expander
-import ./steps { Step }
+import ./old_writer { OldWriter }
 import ./programs { Celsius, Gas, Minutes, Program, ProgramNumber, Rate, Segment }
+import ./steps { Step }
 
 pub fn heat(target: Celsius, rate: Rate? = none) -> Segment { :run(:heat(target, rate)) }
 pub fn hold(minutes: Minutes? = none) -> Segment { :run(:hold(minutes)) }
@@ -16,6 +17,9 @@ pub fn program(number: ProgramNumber, take segments: List<Segment>) -> Program {
 pub fn steps_of(take segments: List<Segment>) -> List<Step> {
   expander.expand([program(1, segments)], 1, 1000)
 }
+
+// A packed file that has just program 1.
+pub fn file_of(take segments: List<Segment>) -> List<u8> { OldWriter.pack([program(1, segments)]) }
 
 // Adds the right checksum, so that a reader gets as far as a flaw in the contents.
 pub fn sealed(contents: [u8]) -> List<u8> {
@@ -37,3 +41,21 @@ pub fn writable(segments: [Segment]) -> List<Segment> {
 
   fixed
 }
+
+pub const header =
+  "material,band,from_c,to_c,max_heating_c_per_h,max_cooling_c_per_h,max_minutes,gases"
+
+pub const soak_columns = ",min_soak_minutes,soak_before_c"
+
+// A file of limits that has these rows, under the usual header.
+pub fn csv_of(rows: Str, more_columns: Str = "") -> Text { "{header}{more_columns}\n{rows}\n" }
+
+// The rows of samples/limits.csv.
+pub const porcelain = """
+  porcelain,burnout,0,600,150,150,,air oxygen
+  porcelain,quartz inversion,550,600,60,50,,
+  porcelain,body,600,1200,150,150,,
+  porcelain,peak,1200,1300,150,150,120,air nitrogen
+  """
+
+pub const greenware = "greenware,drying,0,200,60,60,240,"

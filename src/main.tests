@@ -1,7 +1,7 @@
 // These tests run the real main, and the real C, on a simulated machine.
 import system
 import server/scenarios { CommandResult, run_command, start_command, write_file }
-import ./fixtures { gas, heat, hold, program, wait }
+import ./fixtures { gas, greenware, header, heat, hold, porcelain, program, soak_columns, wait }
 import ./old_reader { OldReader }
 import ./old_writer { OldWriter }
 import ./programs { Program, Rate, Segment }
@@ -12,7 +12,7 @@ import ./small_world {
 }
 
 const limits = """
-  material,band,from_c,to_c,max_heating_c_per_h,max_cooling_c_per_h,max_minutes,gases
+  {header}
   clay,whole,0,1000,200,200,,
   clay,quartz,550,600,60,60,,
   clay,peak,900,1000,,,120,air nitrogen
@@ -107,7 +107,7 @@ test "a breach names the segment that has to change, after a link and on each pa
 
 test "a name can't add a line to the report, or send an escape to the terminal" with scenarios {
   with_tool(() => {
-    write_file("limits.csv", "{limits.lines()[0]}\nclay,\"a\x0bNo breaches\x1b\",0,999,,0,,")
+    write_file("limits.csv", "{header}\nclay,\"a\x0bNo breaches\x1b\",0,999,,0,,")
     stdout = run_command("kiln.fp 1 --limits limits.csv --material clay\x1b").stdout
     expect stdout.contains("1 breach of the limits for clay\u{fffd} (1 band).")
     expect stdout.contains(" in a\u{fffd}No breaches\u{fffd} (0 to 999 °C)")
@@ -136,15 +136,8 @@ fn summary(
   more_columns: Str = "",
   options: Str = "",
 ) -> CommandResult {
-  summary_for_file(stored, "{limits.lines()[0]}{more_columns}\n{rows}\n", material, options)
+  summary_for_file(stored, "{header}{more_columns}\n{rows}\n", material, options)
 }
-
-const porcelain = """
-  porcelain,burnout,0,600,150,150,,air oxygen
-  porcelain,quartz inversion,550,600,60,50,,
-  porcelain,body,600,1200,150,150,,
-  porcelain,peak,1200,1300,150,150,120,air nitrogen
-  """
 
 test "a firing that ends hot in a band with a time limit is a breach" with scenarios {
   stdout = """
@@ -215,8 +208,6 @@ test "ending hot is reported after the band's breaches for its time and a wait" 
     expect summary([firing], porcelain, "porcelain") == CommandResult { exit_code: 1, stdout }
   })
 }
-
-const greenware = "greenware,drying,0,200,60,60,240,"
 
 test "a firing that ends at 20 °C or below, or has no steps, doesn't end hot" with scenarios {
   (firing, finish) = each(
@@ -303,8 +294,6 @@ test "stray quotes that join two lines of the limits refuse them" with scenarios
       == stopped(2, "limits.csv: line 3: the band's name has a line break")
   })
 }
-
-const soak_columns = ",min_soak_minutes,soak_before_c"
 
 const soaked_porcelain = """
   porcelain,burnout,0,600,150,150,,air oxygen,,
@@ -631,7 +620,7 @@ test "wrong options and unreadable files" with scenarios {
 
 test "a second file of limits or a second material is refused, and not skipped" with scenarios {
   with_tool(() => {
-    write_file("loose.csv", "{limits.lines()[0]}\nclay,all,0,2000,,,,\nglass,all,0,2000,,,,")
+    write_file("loose.csv", "{header}\nclay,all,0,2000,,,,\nglass,all,0,2000,,,,")
     expect run_command("kiln.fp 3 --limits limits.csv --limits loose.csv --material clay")
       == stopped(2, "--limits was given twice (see --help)")
     expect run_command("kiln.fp 3 --limits loose.csv --material clay --material glass")
@@ -649,7 +638,7 @@ test "a reader that goes away ends the tool with 141" with scenarios {
 
 // Each of clay's rows is named by its position, and follows one of glass's that nothing could keep.
 fn limits_of(rules: [Rule]) -> Text {
-  var text = "{limits.lines()[0]}\n"
+  var text = "{header}\n"
   for index, rule in rules {
     rates = [rule.heating, rule.cooling].map(rate => rate.map(n => "{n}") else "").join(",")
     minutes = rule.minutes.map(n => "{n}") else ""
@@ -858,7 +847,7 @@ test "every row is applied, or counted as another material's" (drawn: List<Entry
   })
 }
 
-const sample_limits = "{limits.lines()[0]}\n{porcelain}\n"
+const sample_limits = "{header}\n{porcelain}\n"
 const cut_warning = "The limits don't end in a line break, so they may have been cut short."
 
 fn hydrogen_firing() -> List<Program> {
@@ -882,7 +871,7 @@ test "limits that were cut short of the peak's gases give a warning" with scenar
 
 test "the warning of a cut comes between the soaks and the other materials" with scenarios {
   rows = "stoneware,all,0,1250,,,,,\n{porcelain.replace("\n", ",\n")},90"
-  text = "{limits.lines()[0]},min_soak_minutes\n{rows}"
+  text = "{header},min_soak_minutes\n{rows}"
   peak = "in peak (1200 to 1300 °C)"
   stdout = """
     Finishes after 33:06:00.
@@ -904,7 +893,7 @@ test "the warning of a cut comes between the soaks and the other materials" with
 
 test "no cut inside a row of the limits goes unnoticed" with scenarios {
   rows = "clay,low,0,600,150,150,,\"air oxygen\",,\nclay,top,600,999,60,50,120,air argon,90,1000\n"
-  whole = "{limits.lines()[0]}{soak_columns}\n{rows}".replace("\n", each("\n", "\r\n"))
+  whole = "{header}{soak_columns}\n{rows}".replace("\n", each("\n", "\r\n"))
   with_tool(() => {
     for size in 0..=whole.size {
       outcome = summary_for_file([program(1, [])], whole[..size], "clay")
@@ -926,8 +915,8 @@ test "leaving out the last line break adds the warning, and changes nothing else
 ) with scenarios {
   lines = each(
     limits_of(rules),
-    "{limits.lines()[0]}\nclay,all,0,99,,,,",
-    "{limits.lines()[0]},min_soak_minutes\nclay,all,0,99,,,,,\"1\"",
+    "{header}\nclay,all,0,99,,,,",
+    "{header},min_soak_minutes\nclay,all,0,99,,,,,\"1\"",
   )
   line_break = if has_crlf { "\r\n" } else { "\n" }
   text = lines.lines().join(line_break)
@@ -1043,7 +1032,7 @@ test "blank rows of any length are skipped, above the header and below it" with 
   rows = porcelain.lines()
   text = each(
     "{sample_limits} \n",
-    " \n,,,,,,,\n{limits.lines()[0]}\n{rows[0]}\n\t\n{rows[1]}\n,,\n{rows[2]}\n{rows[3]}\n,,,,,,,,,\n \n",
+    " \n,,,,,,,\n{header}\n{rows[0]}\n\t\n{rows[1]}\n,,\n{rows[2]}\n{rows[3]}\n,,,,,,,,,\n \n",
   )
   stdout = "Finishes after 33:06:00.\n\nNo breaches of the limits for porcelain (4 bands).\n"
   with_tool(() => {

@@ -1,4 +1,4 @@
-const header = "material,band,from_c,to_c,max_heating_c_per_h,max_cooling_c_per_h,max_minutes,gases"
+import ./fixtures { header, soak_columns }
 
 test "a material has its own rows, in any case, and a blank cell is no limit" {
   text = """
@@ -230,7 +230,7 @@ test "a column can't be missing, unknown or given twice" {
   expect complaint("{header},{each("gases", " gases")}\nclay,a,0,9,,,,,air").contains("line 1")
 }
 
-const soak_header = "{header},min_soak_minutes,soak_before_c"
+const soak_header = "{header}{soak_columns}"
 
 fn soak_in(text: Str) -> SoakNeed? { read(text, "clay").bands[0].soak }
 
