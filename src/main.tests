@@ -11,6 +11,38 @@ import ./small_world {
   segments_of,
 }
 
+// Runs the command on a new machine, which has just kiln.fp, limits.csv and any `more_files`.
+pub fn furnace(
+  kiln: [u8],
+  limits_csv: Str,
+  arguments: Str,
+  more_files: [(Str, [u8])] = [],
+) -> CommandResult {
+  var outcome: CommandResult? = none
+  scenarios.run(main, autostart: false, files: more_files, () => {
+    write_file("kiln.fp", kiln)
+    write_file("limits.csv", limits_csv)
+    outcome = run_command(arguments)
+  })
+
+  outcome else panic("the scene has run")
+}
+
+// The arguments that check a firing in kiln.fp against a material in limits.csv.
+pub fn checking(material: Str, first: Int = 1, options: Str = "") -> Text {
+  "kiln.fp {first} --limits limits.csv --material '{material}' {options}"
+}
+
+// Leaves out what's printed before the finish.
+pub fn from_finish(outcome: CommandResult) -> CommandResult {
+  finish_at = outcome.stdout.find_bytes("Finishes after") else return outcome
+  CommandResult { ..outcome, stdout: outcome.stdout[finish_at..] }
+}
+
+pub fn stopped(exit_code: u8, message: Str) -> CommandResult {
+  CommandResult { exit_code, stderr: "furnace: {message}\n" }
+}
+
 const limits = """
   {header}
   clay,whole,0,1000,200,200,,
@@ -139,103 +171,6 @@ fn summary(
   summary_for_file(stored, "{header}{more_columns}\n{rows}\n", material, options)
 }
 
-test "a firing that ends hot in a band with a time limit is a breach" with scenarios {
-  stdout = """
-    Finishes after 16:00:00.
-    Ends at 1280 °C, and cooling from there isn't checked.
-
-    1 breach of the limits for porcelain (4 bands).
-      step 3 (program 1, segment 3): ends the firing in peak (1200 to 1300 °C), so it may pass the limit of 120 min
-
-    """
-  firing = program(1, [heat(620, 60), heat(1280, 120), hold(30)])
-  with_tool(() => {
-    expect summary([firing], porcelain, "porcelain") == CommandResult { exit_code: 1, stdout }
-  })
-}
-
-test "ending hot where no time is limited is pointed out, but is no breach" with scenarios {
-  stdout = """
-    Finishes after 17:30:00.
-    Ends at 1100 °C, and cooling from there isn't checked.
-
-    No breaches of the limits for porcelain (4 bands).
-
-    """
-  firing = program(1, [heat(620, 60), heat(1280, 120), hold(30), :link(9)])
-  cooling = program(9, [heat(1100, 120)])
-  with_tool(() => {
-    expect summary([firing, cooling], porcelain, "porcelain") == CommandResult { stdout }
-  })
-}
-
-test "ending hot on an edge is a breach of both bands, in the order of their rows" with scenarios {
-  rows = """
-    stoneware,soak,1100,1300,,,60,
-    stoneware,low,0,600,,,900,
-    stoneware,body,600,1100,,,300,
-    stoneware,all,0,1300,100,,,
-    """
-  stdout = """
-    Finishes after 10:48:00.
-    Ends at 1100 °C, and cooling from there isn't checked.
-
-    2 breaches of the limits for stoneware (4 bands).
-      step 2 (program 2, segment 1): ends the firing in soak (1100 to 1300 °C), so it may pass the limit of 60 min
-      step 2 (program 2, segment 1): ends the firing in body (600 to 1100 °C), so it may pass the limit of 300 min
-
-    """
-  stored: List<Program> = [program(1, [heat(600, 100), :link(2)]), program(2, [heat(1100)])]
-  with_tool(() => {
-    expect summary(stored, rows, "stoneware") == CommandResult { exit_code: 1, stdout }
-  })
-}
-
-test "ending hot is reported after the band's breaches for its time and a wait" with scenarios {
-  peak = "in peak (1200 to 1300 °C)"
-  stdout = """
-    Finishes after 17:00:00 at the earliest, since a wait has no fixed length.
-    Ends at 1280 °C, and cooling from there isn't checked.
-
-    3 breaches of the limits for porcelain (4 bands).
-      step 3 (program 1, segment 3): passes the limit of 120 min {peak}, where the firing spends at least 2:10:00
-      step 4 (program 1, segment 4): waits with no fixed length {peak}, so it may pass the limit of 120 min
-      step 4 (program 1, segment 4): ends the firing {peak}, so it may pass the limit of 120 min
-
-    """
-  firing = program(1, [heat(620, 60), heat(1280, 120), hold(90), wait()])
-  with_tool(() => {
-    expect summary([firing], porcelain, "porcelain") == CommandResult { exit_code: 1, stdout }
-  })
-}
-
-test "a firing that ends at 20 °C or below, or has no steps, doesn't end hot" with scenarios {
-  (firing, finish) = each(
-    (program(1, [heat(120, 60), hold(30), heat(20)]), "3:50:00"),
-    (program(1, [heat(19, 60)]), "0:01:00"),
-    (program(1, []), "0:00:00"),
-  )
-  stdout = "Finishes after {finish}.\n\nNo breaches of the limits for greenware (1 band).\n"
-  with_tool(() => {
-    expect summary([firing], greenware, "greenware") == CommandResult { stdout }
-  })
-}
-
-test "one that ends at 21 °C does, even with a switch of gas" with scenarios {
-  stdout = """
-    Finishes after 3:19:00.
-    Ends at 21 °C, and cooling from there isn't checked.
-
-    1 breach of the limits for greenware (1 band).
-      step 3 (program 1, segment 3): ends the firing in drying (0 to 200 °C), so it may pass the limit of 240 min
-
-    """
-  firing = program(1, [heat(120, 60), heat(21), gas(:nitrogen)])
-  with_tool(() => {
-    expect summary([firing], greenware, "greenware") == CommandResult { exit_code: 1, stdout }
-  })
-}
-
 test "a misspelled material's row doesn't apply, and the report shows that" with scenarios {
   rows = porcelain.replace("porcelain,quartz", "porcelian,quartz")
   stdout = """
@@ -281,10 +216,6 @@ test "another material's name is made safe to print" with scenarios {
     expect summary([program(1, [])], rows, "greenware").stdout.lines()[2]
       == "Other materials, not checked: a\u{fffd}No breaches\u{fffd} (1 band)."
   })
-}
-
-fn stopped(exit_code: u8, message: Str) -> CommandResult {
-  CommandResult { exit_code, stderr: "furnace: {message}\n" }
 }
 
 test "stray quotes that join two lines of the limits refuse them" with scenarios {
