@@ -59,3 +59,9 @@ pub const porcelain = """
   """
 
 pub const greenware = "greenware,drying,0,200,60,60,240,"
+
+pub const clay = """
+  clay,whole,0,1000,200,200,,
+  clay,quartz,550,600,60,60,,
+  clay,peak,900,1000,,,120,air nitrogen
+  """

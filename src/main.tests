@@ -1,13 +1,15 @@
 // These tests run the real main, and the real C, on a simulated machine.
 import system
 import server/scenarios { CommandResult, run_command, start_command, write_file }
-import ./fixtures { gas, greenware, header, heat, hold, porcelain, program, soak_columns, wait }
+import ./fixtures {
+  clay, csv_of, gas, greenware, header, heat, hold, porcelain, program, soak_columns, wait,
+}
 import ./old_reader { OldReader }
 import ./old_writer { OldWriter }
 import ./programs { Program, Rate, Segment }
 import ./schedule { TimeOfDay }
 import ./small_world {
-  Moves, Need, Rule, model_breaches, model_clock, model_soak, model_start, model_timeline,
+  Moves, Need, Rule, Rules, notes_of, number_at, rows_of, model_clock, model_soak, model_start,
   segments_of,
 }
 
@@ -43,13 +45,6 @@ pub fn stopped(exit_code: u8, message: Str) -> CommandResult {
   CommandResult { exit_code, stderr: "furnace: {message}\n" }
 }
 
-const limits = """
-  {header}
-  clay,whole,0,1000,200,200,,
-  clay,quartz,550,600,60,60,,
-  clay,peak,900,1000,,,120,air nitrogen
-  """
-
 fn with_tool(scene: fn()) {
   file = OldWriter.pack([
     program(1, [heat(620, 60), hold(30), :link(2)]),
@@ -57,7 +52,7 @@ fn with_tool(scene: fn()) {
     program(3, [gas(:argon), heat(950, 93), wait(), hold(150), heat(1010, 60), heat(20, 198)]),
     program(4, [wait(), :link(4)]),
   ])
-  scenarios.run(main, autostart: false, files: [("limits.csv", "{limits}\n")], () => {
+  scenarios.run(main, autostart: false, files: [("limits.csv", csv_of(clay))], () => {
     write_file("kiln.fp", file)
     scene()
   })
@@ -65,85 +60,6 @@ fn with_tool(scene: fn()) {
 
 fn check(number: Int) -> CommandResult {
   run_command("kiln.fp {number} --limits limits.csv --material clay")
-}
-
-test "a firing within its limits" with scenarios {
-  stdout = """
-    Program 1: P1
-    Expanded to 6 steps, the same as the old reader's.
-
-     step  segment        start     length  from °C  to °C  gas       action
-        1  1/1          0:00:00   10:00:00       20    620  air       ramp at 60 °C/h
-        2  1/2         10:00:00    0:30:00      620    620  air       hold for 30 min
-        3  2/1         10:30:00    0:00:00      620    620  nitrogen  switch gas
-        4  2/2         10:30:00    0:30:00      620    620  nitrogen  hold for 30 min
-        5  2/2         11:00:00    0:30:00      620    620  nitrogen  hold for 30 min
-        6  2/4         11:30:00   10:00:00      620     20  nitrogen  ramp at 60 °C/h
-
-    Finishes after 21:30:00.
-
-    No breaches of the limits for clay (3 bands).
-
-    """
-  with_tool(() => { expect check(1) == CommandResult { stdout } })
-}
-
-test "a firing with a wait, and every kind of breach during it" with scenarios {
-  quartz = "in quartz (550 to 600 °C), where the limit is 60 °C/h"
-  peak = "in peak (900 to 1000 °C)"
-  argon = "uses argon {peak}, which allows only air, nitrogen"
-  stdout = """
-    Program 3: P3
-    Expanded to 6 steps, the same as the old reader's.
-
-     step  segment        start     length  from °C  to °C  gas       action
-        1  3/1          0:00:00    0:00:00       20     20  argon     switch gas
-        2  3/2          0:00:00   10:00:00       20    950  argon     ramp at 93 °C/h
-        3  3/3         10:00:00       open      950    950  argon     wait for the operator
-        4  3/4       >=10:00:00    2:30:00      950    950  argon     hold for 150 min
-        5  3/5       >=12:30:00    1:00:00      950   1010  argon     ramp at 60 °C/h
-        6  3/6       >=13:30:00    5:00:00     1010     20  argon     ramp at 198 °C/h
-
-    Finishes after 18:30:00 at the earliest, since a wait has no fixed length.
-
-    11 breaches of the limits for clay (3 bands).
-      step 2 (program 3, segment 2): heats at 93 °C/h {quartz}
-      step 2 (program 3, segment 2): {argon}
-      step 3 (program 3, segment 3): {argon}
-      step 3 (program 3, segment 3): waits with no fixed length {peak}, so it may pass the limit of 120 min
-      step 4 (program 3, segment 4): {argon}
-      step 4 (program 3, segment 4): passes the limit of 120 min {peak}, where the firing spends at least 4:22:35
-      step 5 (program 3, segment 5): {argon}
-      step 5 (program 3, segment 5): no band covers 1000 to 1010 °C
-      step 6 (program 3, segment 6): cools at 198 °C/h {quartz}
-      step 6 (program 3, segment 6): {argon}
-      step 6 (program 3, segment 6): no band covers 1000 to 1010 °C
-
-    """
-  with_tool(() => { expect check(3) == CommandResult { exit_code: 1, stdout } })
-}
-
-test "a breach names the segment that has to change, after a link and on each pass" with scenarios {
-  file = OldWriter.pack([
-    program(1, [hold(5), :link(7)]),
-    program(7, [heat(30, 201), heat(20, 200), :repeat(1, 1)]),
-  ])
-  words = "heats at 201 °C/h in whole (0 to 1000 °C), where the limit is 200 °C/h"
-  with_tool(() => {
-    write_file("kiln.fp", file)
-    expect check(1).stdout.ends_with(
-      "  step 2 (program 7, segment 1): {words}\n  step 4 (program 7, segment 1): {words}\n"
-    )
-  })
-}
-
-test "a name can't add a line to the report, or send an escape to the terminal" with scenarios {
-  with_tool(() => {
-    write_file("limits.csv", "{header}\nclay,\"a\x0bNo breaches\x1b\",0,999,,0,,")
-    stdout = run_command("kiln.fp 1 --limits limits.csv --material clay\x1b").stdout
-    expect stdout.contains("1 breach of the limits for clay\u{fffd} (1 band).")
-    expect stdout.contains(" in a\u{fffd}No breaches\u{fffd} (0 to 999 °C)")
-  })
 }
 
 // Fires program 1 against this file of limits, and leaves out what's printed before the finish.
@@ -567,78 +483,6 @@ test "a reader that goes away ends the tool with 141" with scenarios {
   })
 }
 
-// Each of clay's rows is named by its position, and follows one of glass's that nothing could keep.
-fn limits_of(rules: [Rule]) -> Text {
-  var text = "{header}\n"
-  for index, rule in rules {
-    rates = [rule.heating, rule.cooling].map(rate => rate.map(n => "{n}") else "").join(",")
-    minutes = rule.minutes.map(n => "{n}") else ""
-    gases = rule.gas.map(only => "{only.name}") else ""
-    text.add("glass,all,0,99,0,0,0,hydrogen\n")
-    text.add("clay,<{index}>,{rule.from},{rule.from + rule.width},{rates},{minutes},{gases}\n")
-  }
-
-  text
-}
-
-// Reads a printed breach back, into the notes that `model_breaches` makes.
-fn notes_of(line: Str) -> List<Text> {
-  words = line.words().list()
-  at = number_at(words, 1) - 1
-  if words[6] == "no" {
-    from = number_at(words, 9)
-    if words[10] != "to" { return ["{at} uncovered {from * 2}"] }
-    return List.filled_by(number_at(words, 11) - from, n => "{at} uncovered {(from + n) * 2 + 1}")
-  }
-
-  fault = match words[6] {
-    "heats" | "cools" => "too_fast"
-    "uses" => "wrong_gas"
-    "passes" => "too_long"
-    "waits" => "open_wait"
-    "ends" => "ends_hot"
-    else => panic("no breach is worded like that")
-  }
-
-  band = words.first_where(word => word.starts_with("<")) else panic("it names no band")
-  ["{at} {band[1..band.size - 1]} {fault}"]
-}
-
-fn number_at(words: [Str], at: Size) -> Int { words[at].to_int() else panic("it isn't a number") }
-
-type Rules = List<Rule> where 1 <= it.size <= 4
-
-test "the output and the exit code are the models'" (moves: Moves, drawn: Rules) with scenarios {
-  // Without these two, which cover the whole world, few firings would be within limits.
-  low = Rule { from: 17, width: 4, heating: none, cooling: none, minutes: none, gas: none }
-  rules = each(drawn[..] + [], [low, Rule { ..low, from: 21 }] + drawn)
-  notes = model_breaches(moves, rules).keys()
-  file = OldWriter.pack([program(1, segments_of(moves))])
-  with_tool(() => {
-    write_file("kiln.fp", file)
-    write_file("limits.csv", limits_of(rules))
-    outcome = check(1)
-    expect outcome.exit_code == if notes.is_empty() { 0 } else { 1 }
-    expect outcome.stderr == ""
-
-    lines = outcome.stdout.lines().map(line => line.words().list().join(" "))
-    others = "Other materials, not checked: glass ({rules.size.with_noun("band")})."
-    expected = model_timeline(moves) + [others]
-    verdict_at = 4 + expected.size
-    expect lines[4..verdict_at] == expected
-
-    printed = lines[verdict_at + 1..]
-    expect printed.flat_map(line => notes_of(line)).sorted() == notes.sorted()
-    count = if notes.is_empty() {
-      "No breaches"
-    } else {
-      printed.size.with_noun("breach", "breaches")
-    }
-
-    expect lines[verdict_at] == "{count} of the limits for clay ({rules.size.with_noun("band")})."
-  })
-}
-
 // Limits that ask for a longer soak than the band's time limit are refused.
 data SoakRule { rule: Rule, need: Need } where need.minutes <= (rule.minutes else need.minutes)
 type SoakRules = List<SoakRule> where 1 <= it.size <= 3
@@ -648,13 +492,13 @@ test "asking for soaks adds the model's lines, and changes no others" (
   plain: Rules,
   soaked: SoakRules,
 ) with scenarios {
-  var rows = limits_of(plain[..] + soaked.map(each => each.rule)).lines().map(line => "{line},,")
-  rows_without = rows[1..].join("\n")
+  var rows = rows_of(plain[..] + soaked.map(each => each.rule)).map(row => "{row},,")
+  rows_without = rows.join("\n")
   var shown = List<Text>(), missed = List<Text>()
   for at, asked in soaked {
     (index, rule, need) = (plain.size + at, asked.rule, asked.need)
     before = need.before(rule).map(top => "{top}") else ""
-    rows[2 * index + 2] = "{rows[2 * index + 2].trim_suffix(",")}{need.minutes},{before}"
+    rows[2 * index + 1] = "{rows[2 * index + 1].trim_suffix(",")}{need.minutes},{before}"
 
     passing = if before.is_empty() { "" } else { " before passing {before} °C" }
     place = "in <{index}> ({rule.from} to {rule.from + rule.width} °C){passing}"
@@ -684,7 +528,7 @@ test "asking for soaks adds the model's lines, and changes no others" (
 
     verdict = "{count} of the limits for clay ({plain.size + soaked.size} bands)."
     expected = lines[..others_at] + shown + [lines[others_at], verdict] + found
-    expect summary(stored, rows[1..].join("\n"), "clay", soak_columns) == CommandResult {
+    expect summary(stored, rows.join("\n"), "clay", soak_columns) == CommandResult {
       exit_code: if found.is_empty() { 0 } else { 1 },
       stdout: "{expected.join("\n")}\n",
     }
@@ -701,7 +545,7 @@ test "--ready-by adds the model's line, and changes nothing else" (
   ready_by: TimeOfDay,
 ) with scenarios {
   stored: List<Program> = [program(1, [hold(minutes)] + segments_of(moves))]
-  drawn_rows = limits_of(rules).lines()[1..].map(line => "{line},,").join("\n")
+  drawn_rows = rows_of(rules).map(row => "{row},,").join("\n")
   rows = each(drawn_rows, "clay,all,0,99,,,,,60,")
   time = "{ready_by.hour.zero_pad(2)}:{ready_by.minute.zero_pad(2)}"
   with_tool(() => {
@@ -845,7 +689,7 @@ test "leaving out the last line break adds the warning, and changes nothing else
   has_ready_by: Bool,
 ) with scenarios {
   lines = each(
-    limits_of(rules),
+    csv_of(rows_of(rules).join("\n")),
     "{header}\nclay,all,0,99,,,,",
     "{header},min_soak_minutes\nclay,all,0,99,,,,,\"1\"",
   )

@@ -33,6 +33,8 @@ pub data Rule {
   gas: Gas?,
 }
 
+pub type Rules = List<Rule> where 1 <= it.size <= 4
+
 pub fn Rule.band(self) -> Band {
   Band {
     name: "band",
@@ -43,6 +45,20 @@ pub fn Rule.band(self) -> Band {
     max_minutes: @minutes,
     gases: if @gas is some(only) { some([only]) } else { none },
   }
+}
+
+// Each of clay's rows is named by its position, and follows one of glass's that nothing could keep.
+pub fn rows_of(rules: [Rule]) -> List<Text> {
+  var rows = List<Text>()
+  for index, rule in rules {
+    rates = [rule.heating, rule.cooling].map(rate => rate.map(n => "{n}") else "").join(",")
+    minutes = rule.minutes.map(n => "{n}") else ""
+    gases = rule.gas.map(only => "{only.name}") else ""
+    rows.push("glass,all,0,99,0,0,0,hydrogen")
+    rows.push("clay,<{index}>,{rule.from},{rule.from + rule.width},{rates},{minutes},{gases}")
+  }
+
+  rows
 }
 
 // Whether there are rules for this doubled temperature, and none of them asks for another gas.
@@ -110,6 +126,33 @@ pub fn model_breaches(moves: Moves, rules: [Rule]) -> Set<Text> {
   }
 
   noted
+}
+
+// Reads a printed breach back, into the notes that `model_breaches` makes.
+pub fn notes_of(line: Str) -> List<Text> {
+  words = line.words().list()
+  at = number_at(words, 1) - 1
+  if words[6] == "no" {
+    from = number_at(words, 9)
+    if words[10] != "to" { return ["{at} uncovered {from * 2}"] }
+    return List.filled_by(number_at(words, 11) - from, n => "{at} uncovered {(from + n) * 2 + 1}")
+  }
+
+  fault = match words[6] {
+    "heats" | "cools" => "too_fast"
+    "uses" => "wrong_gas"
+    "passes" => "too_long"
+    "waits" => "open_wait"
+    "ends" => "ends_hot"
+    else => panic("no breach is worded like that")
+  }
+
+  band = words.first_where(word => word.starts_with("<")) else panic("it names no band")
+  ["{at} {band[1..band.size - 1]} {fault}"]
+}
+
+pub fn number_at(words: [Str], at: Size) -> Int {
+  words[at].to_int() else panic("it isn't a number")
 }
 
 pub type Needed = Int where 1 <= it <= 6
