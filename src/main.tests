@@ -7,8 +7,7 @@ import ./fixtures {
 import ./old_reader { OldReader }
 import ./old_writer { OldWriter }
 import ./programs { Program, Rate, Segment }
-import ./schedule { TimeOfDay }
-import ./small_world { Moves, Rules, model_start, notes_of, number_at, rows_of, segments_of }
+import ./small_world { Moves, Rules, notes_of, rows_of, segments_of }
 
 // Runs the command on a new machine, which has just kiln.fp, limits.csv and any `more_files`.
 pub fn furnace(
@@ -139,128 +138,6 @@ test "stray quotes that join two lines of the limits refuse them" with scenarios
   })
 }
 
-const body_and_peak = """
-  porcelain,body,0,1200,150,150,,
-  porcelain,peak,1200,1300,150,150,180,
-  """
-
-fn scheduled(stored: List<Program>, ready_by: Str) -> CommandResult {
-  summary(stored, body_and_peak, "porcelain", options: "--ready-by '{ready_by}'")
-}
-
-fn passed(finish: Str, start: Str) -> CommandResult {
-  CommandResult {
-    stdout: "{finish}\n{start}\n\nNo breaches of the limits for porcelain (2 bands).\n",
-  }
-}
-
-fn drying() -> List<Program> { [program(1, [heat(320, 60), hold(30), heat(20)])] }
-
-test "the start is counted back over repeats and links" with scenarios {
-  stored: List<Program> = [
-    program(1, [heat(620, 60), heat(1280, 120), hold(15), :repeat(3, 1), :link(2)]),
-    program(2, [heat(620), heat(20, 50)]),
-  ]
-  with_tool(() => {
-    expect scheduled(stored, "06:00")
-      == passed("Finishes after 33:30:00.", "To finish by 06:00, start by 20:30, 2 days before.")
-  })
-}
-
-test "midnight belongs to the day that it begins" with scenarios {
-  with_tool(() => {
-    expect scheduled(drying(), "10:30")
-      == passed("Finishes after 10:30:00.", "To finish by 10:30, start by 00:00, the same day.")
-    expect scheduled([program(1, [heat(620, 50), heat(20)])], "00:00")
-      == passed("Finishes after 24:00:00.", "To finish by 00:00, start by 00:00, 1 day before.")
-  })
-}
-
-test "rounding the start down can put it on the day before" with scenarios {
-  with_tool(() => {
-    expect scheduled([program(1, [heat(120, 70), heat(20, 100)])], "02:25")
-      == passed("Finishes after 2:25:43.", "To finish by 02:25, start by 23:59, 1 day before.")
-  })
-}
-
-test "a firing with no steps can start at the very time" with scenarios {
-  with_tool(() => {
-    expect scheduled([program(1, [])], "07:05")
-      == passed("Finishes after 0:00:00.", "To finish by 07:05, start by 07:05, the same day.")
-  })
-}
-
-test "a large count of days has commas" with scenarios {
-  start = "To finish by 06:00, start by 06:00, 1,000 days before."
-  with_tool(() => {
-    expect scheduled([program(1, [hold(14_400), :repeat(1, 99)])], "06:00")
-      == passed("Finishes after 24000:00:00.", start)
-  })
-}
-
-test "a firing with breaches gets its start too, after its hot end" with scenarios {
-  rows = """
-    porcelain,body,0,1200,150,150,,,
-    porcelain,peak,1200,1300,150,150,180,,90
-    stoneware,body,0,1250,,,,,
-    """
-  peak = "in peak (1200 to 1300 °C)"
-  stdout = """
-    Finishes after 11:00:00.
-    Ends at 1280 °C, and cooling from there isn't checked.
-    To finish by 23:59, start by 12:59, the same day.
-
-    Longest soak {peak}: 1:10:00 from step 1, needs 90 min.
-    Other materials, not checked: stoneware (1 band).
-    2 breaches of the limits for porcelain (2 bands).
-      step 2 (program 1, segment 2): ends the firing {peak}, so it may pass the limit of 180 min
-      whole firing: plans no soak of 90 min {peak}
-
-    """
-  firing = program(1, [heat(1280, 120), hold(30)])
-  with_tool(() => {
-    expect summary([firing], rows, "porcelain", ",min_soak_minutes", "--ready-by 23:59")
-      == CommandResult { exit_code: 1, stdout }
-  })
-}
-
-test "a wait anywhere means that no start is promised to finish in time" with scenarios {
-  var segments: List<Segment> = [heat(320, 60), hold(30), heat(20)]
-  segments.insert(each(0..=3), wait())
-  reason = "since a wait has no fixed length."
-  finish = "Finishes after 10:30:00 at the earliest, {reason}"
-  start = "To finish by 06:00, start by 19:30, 1 day before, at the latest."
-  with_tool(() => {
-    expect scheduled([program(1, segments)], "06:00")
-      == passed(finish, "{start} It may still finish late, {reason}")
-  })
-}
-
-test "a time that's wrong, missing or given twice is refused" with scenarios {
-  rule = "must be a time from 00:00 to 23:59, with two digits on each side of the colon"
-  command = "kiln.fp 1 --limits limits.csv --material porcelain"
-  with_tool(() => {
-    for time in ["24:00", "6:00", "06:60", "06:00:00", "-6:00", " 06:00", "06:00 ", ""] {
-      expect scheduled(drying(), time) == stopped(2, "--ready-by {rule} (see --help)")
-    }
-
-    expect run_command("{command} --ready-by")
-      == stopped(2, "--ready-by needs a value after it: HH:MM (see --help)")
-    expect run_command("{command} --ready-by 06:00 --ready-by 06:00")
-      == stopped(2, "--ready-by was given twice (see --help)")
-  })
-}
-
-test "--ready-by doesn't change a refusal" with scenarios {
-  command = each(
-    "kiln.fp 4 --limits limits.csv --material clay",
-    "kiln.fp 1 --limits limits.csv --material glass",
-  )
-  with_tool(() => {
-    expect run_command("{command} --ready-by 06:00") == run_command(command)
-  })
-}
-
 test "a firing that's refused prints no timeline" with scenarios {
   with_tool(() => {
     expect check(4)
@@ -321,39 +198,6 @@ test "a reader that goes away ends the tool with 141" with scenarios {
     process = start_command("kiln.fp 1 --limits limits.csv --material clay")
     process.close_output()
     expect process.wait_for_exit(1m) == 141
-  })
-}
-
-// The drawn moves only take minutes, so a hold of up to three days comes before them.
-type LongHold = Int where 0 <= it <= 3 * 24 * 60
-
-test "--ready-by adds the model's line, and changes nothing else" (
-  minutes: LongHold,
-  moves: Moves,
-  rules: Rules,
-  ready_by: TimeOfDay,
-) with scenarios {
-  stored: List<Program> = [program(1, [hold(minutes)] + segments_of(moves))]
-  drawn_rows = rows_of(rules).map(row => "{row},,").join("\n")
-  rows = each(drawn_rows, "clay,all,0,99,,,,,60,")
-  time = "{ready_by.hour.zero_pad(2)}:{ready_by.minute.zero_pad(2)}"
-  with_tool(() => {
-    finish = summary(stored, rows, "clay", soak_columns).stdout.words().list()[2].trim_suffix(".")
-    parts = finish.split(':').list()
-    seconds = number_at(parts, 0) * 3600 + number_at(parts, 1) * 60 + number_at(parts, 2)
-    caveat = if moves.has(:pause) {
-      ", at the latest. It may still finish late, since a wait has no fixed length"
-    } else {
-      ""
-    }
-
-    without = check(1)
-    var lines = without.stdout.lines().map(line => "{line}")
-    at = lines.find_last_where(line => line.starts_with("Finishes") or line.starts_with("Ends"))
-      else panic("every report has a finish")
-    lines.insert(at + 1, "To finish by {time}, start by {model_start(ready_by, seconds)}{caveat}.")
-    expect run_command("kiln.fp 1 --limits limits.csv --material clay --ready-by {time}")
-      == CommandResult { ..without, stdout: "{lines.join("\n")}\n" }
   })
 }
 
