@@ -65,3 +65,8 @@ pub const clay = """
   clay,quartz,550,600,60,60,,
   clay,peak,900,1000,,,120,air nitrogen
   """
+
+// With the sample's limits for porcelain, its only risk is its rate through the quartz inversion.
+pub fn glaze_firing(rate: Rate) -> List<u8> {
+  file_of([heat(600, rate), heat(1280, 120), hold(30), heat(600, 120), heat(20, 50)])
+}
