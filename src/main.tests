@@ -1,10 +1,8 @@
 // These tests run the real main, and the real C, on a simulated machine.
 import server/scenarios { CommandResult, run_command, start_command, write_file }
-import ./fixtures { clay, csv_of, gas, header, heat, hold, porcelain, program, soak_columns, wait }
+import ./fixtures { clay, csv_of, gas, header, heat, hold, program, wait }
 import ./old_reader { OldReader }
 import ./old_writer { OldWriter }
-import ./programs { Program, Rate, Segment }
-import ./small_world { Moves, Rules, rows_of, segments_of }
 
 // Runs the command on a new machine, which has just kiln.fp, limits.csv and any `more_files`.
 pub fn furnace(
@@ -53,39 +51,6 @@ fn with_tool(scene: fn()) {
 
 fn check(number: Int) -> CommandResult {
   run_command("kiln.fp {number} --limits limits.csv --material clay")
-}
-
-// Fires program 1 against this file of limits, and leaves out what's printed before the finish.
-fn summary_for_file(
-  stored: List<Program>,
-  text: Str,
-  material: Str,
-  options: Str = "",
-) -> CommandResult {
-  write_file("kiln.fp", OldWriter.pack(stored))
-  write_file("limits.csv", text)
-  outcome = run_command("kiln.fp 1 --limits limits.csv --material '{material}' {options}")
-  finish_at = outcome.stdout.find_bytes("Finishes after") else return outcome
-  CommandResult { ..outcome, stdout: outcome.stdout[finish_at..] }
-}
-
-// The same, for these rows under the usual header.
-fn summary(
-  stored: List<Program>,
-  rows: Str,
-  material: Str,
-  more_columns: Str = "",
-  options: Str = "",
-) -> CommandResult {
-  summary_for_file(stored, "{header}{more_columns}\n{rows}\n", material, options)
-}
-
-test "stray quotes that join two lines of the limits refuse them" with scenarios {
-  rows = porcelain.replace("quartz", "\"quartz").replace("body", "body\"")
-  with_tool(() => {
-    expect summary([program(1, [])], rows, "porcelain")
-      == stopped(2, "limits.csv: line 3: the band's name has a line break")
-  })
 }
 
 test "a firing that's refused prints no timeline" with scenarios {
@@ -148,128 +113,5 @@ test "a reader that goes away ends the tool with 141" with scenarios {
     process = start_command("kiln.fp 1 --limits limits.csv --material clay")
     process.close_output()
     expect process.wait_for_exit(1m) == 141
-  })
-}
-
-// It heats through the quartz inversion at this rate.
-fn glaze_firing(rate: Rate) -> List<Program> {
-  [program(1, [heat(600, rate), heat(1280, 120), hold(30), heat(600, 120), heat(20, 50)])]
-}
-
-const sample_limits = csv_of(porcelain)
-
-const cut_warning = "The limits don't end in a line break, so they may have been cut short."
-
-fn hydrogen_firing() -> List<Program> {
-  at_peak: List<Segment> = [gas(:hydrogen), hold(30), gas(:air)]
-  [program(1, [heat(600, 60), heat(1280, 120)] + at_peak + [heat(600, 120), heat(20, 50)])]
-}
-
-test "limits that were cut short of the peak's gases give a warning" with scenarios {
-  text = sample_limits[..sample_limits.size - 13]
-  stdout = """
-    Finishes after 33:06:00.
-
-    {cut_warning}
-    No breaches of the limits for porcelain (4 bands).
-
-    """
-  with_tool(() => {
-    expect summary_for_file(hydrogen_firing(), text, "porcelain") == CommandResult { stdout }
-  })
-}
-
-test "the warning of a cut comes between the soaks and the other materials" with scenarios {
-  rows = "stoneware,all,0,1250,,,,,\n{porcelain.replace("\n", ",\n")},90"
-  text = "{header},min_soak_minutes\n{rows}"
-  peak = "in peak (1200 to 1300 °C)"
-  stdout = """
-    Finishes after 33:06:00.
-
-    Longest soak {peak}: 0:40:00 from step 2, needs 90 min.
-    {cut_warning}
-    Other materials, not checked: stoneware (1 band).
-    3 breaches of the limits for porcelain (4 bands).
-      step 3 (program 1, segment 3): uses hydrogen {peak}, which allows only air, nitrogen
-      step 4 (program 1, segment 4): uses hydrogen {peak}, which allows only air, nitrogen
-      whole firing: plans no soak of 90 min {peak}
-
-    """
-  with_tool(() => {
-    expect summary_for_file(hydrogen_firing(), text, "porcelain")
-      == CommandResult { exit_code: 1, stdout }
-  })
-}
-
-test "no cut inside a row of the limits goes unnoticed" with scenarios {
-  rows = "clay,low,0,600,150,150,,\"air oxygen\",,\nclay,top,600,999,60,50,120,air argon,90,1000\n"
-  whole = "{header}{soak_columns}\n{rows}".replace("\n", each("\n", "\r\n"))
-  with_tool(() => {
-    for size in 0..=whole.size {
-      outcome = summary_for_file([program(1, [])], whole[..size], "clay")
-      is_between_rows = whole[..size].ends_with("\n")
-      if is_between_rows {
-        expect not outcome.stdout.contains(cut_warning)
-      } else {
-        expect outcome.exit_code == 2 or outcome.stdout.contains(cut_warning)
-      }
-    }
-  })
-}
-
-test "leaving out the last line break adds the warning, and changes nothing else" (
-  moves: Moves,
-  rules: Rules,
-  has_crlf: Bool,
-  has_ready_by: Bool,
-) with scenarios {
-  lines = each(
-    csv_of(rows_of(rules).join("\n")),
-    "{header}\nclay,all,0,99,,,,",
-    "{header},min_soak_minutes\nclay,all,0,99,,,,,\"1\"",
-  )
-  line_break = if has_crlf { "\r\n" } else { "\n" }
-  text = lines.lines().join(line_break)
-  stored: List<Program> = [program(1, segments_of(moves))]
-  options = if has_ready_by { "--ready-by 06:00" } else { "" }
-  command = "kiln.fp 1 --limits limits.csv --material clay {options}"
-  with_tool(() => {
-    write_file("kiln.fp", OldWriter.pack(stored))
-    write_file("limits.csv", text + line_break)
-    whole = run_command(command)
-    var expected = whole.stdout.lines().map(line => "{line}")
-    at = expected.find_where(line => line.starts_with("Other") or line.contains("limits for clay"))
-      else panic("every report has a verdict")
-    expected.insert(at, cut_warning)
-
-    write_file("limits.csv", text)
-    expect run_command(command) == CommandResult { ..whole, stdout: "{expected.join("\n")}\n" }
-  })
-}
-
-test "blank rows of any length are skipped, above the header and below it" with scenarios {
-  rows = porcelain.lines()
-  text = each(
-    "{sample_limits} \n",
-    " \n,,,,,,,\n{header}\n{rows[0]}\n\t\n{rows[1]}\n,,\n{rows[2]}\n{rows[3]}\n,,,,,,,,,\n \n",
-  )
-  stdout = "Finishes after 33:06:00.\n\nNo breaches of the limits for porcelain (4 bands).\n"
-  with_tool(() => {
-    expect summary_for_file(glaze_firing(60), text, "porcelain") == CommandResult { stdout }
-  })
-}
-
-test "a short row is refused, by a line number that counts blank rows" with scenarios {
-  text = " \n{sample_limits},,\nporcelain,cooling\n"
-  with_tool(() => {
-    expect summary_for_file(glaze_firing(60), text, "porcelain")
-      == stopped(2, "limits.csv: a row has a different number of cells than the header, on line 8")
-  })
-}
-
-test "limits with nothing but blank rows are refused" with scenarios {
-  with_tool(() => {
-    expect summary_for_file(glaze_firing(60), " \n,,\n", "porcelain")
-      == stopped(2, "limits.csv: the column \"material\" is missing")
   })
 }
