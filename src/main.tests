@@ -1,20 +1,23 @@
-// These tests run the real main, and the real C, on a simulated machine.
+// Runs the real main, and the real C, on a simulated machine. The tests here are of wrong options,
+// refused firings and exit codes. Each other subject has a file of its own, named main_….tests.
 import server/scenarios { CommandResult, run_command, start_command, write_file }
-import ./fixtures { clay, csv_of, gas, header, heat, hold, program, wait }
+import ./fixtures { clay, csv_of, file_of, gas, heat, hold, program, wait }
 import ./old_reader { OldReader }
 import ./old_writer { OldWriter }
+
+with scenarios
 
 // Runs the command on a new machine, which has just kiln.fp, limits.csv and any `more_files`.
 pub fn furnace(
   kiln: [u8],
-  limits_csv: Str,
+  limits: Str,
   arguments: Str,
   more_files: [(Str, [u8])] = [],
 ) -> CommandResult {
   var outcome: CommandResult? = none
   scenarios.run(main, autostart: false, files: more_files, () => {
     write_file("kiln.fp", kiln)
-    write_file("limits.csv", limits_csv)
+    write_file("limits.csv", limits)
     outcome = run_command(arguments)
   })
 
@@ -32,85 +35,85 @@ pub fn from_finish(outcome: CommandResult) -> CommandResult {
   CommandResult { ..outcome, stdout: outcome.stdout[finish_at..] }
 }
 
+// What a run gives if it prints no report.
 pub fn stopped(exit_code: u8, message: Str) -> CommandResult {
   CommandResult { exit_code, stderr: "furnace: {message}\n" }
 }
 
-fn with_tool(scene: fn()) {
-  file = OldWriter.pack([
+const clay_limits = csv_of(clay)
+
+fn clay_firing() -> List<u8> { file_of([heat(620, 60), heat(20)]) }
+
+test "--help shows the usage" {
+  expect furnace(clay_firing(), clay_limits, "--help").stdout.contains("usage")
+}
+
+test "a missing option, or a program's number that's out of range, is refused" {
+  arguments = each("kiln.fp 1", checking("clay", 0), checking("clay", 256))
+  expect furnace(clay_firing(), clay_limits, arguments).exit_code == 2
+}
+
+test "a file of programs or of limits that isn't there is refused" {
+  arguments =
+    each("x 1 --limits limits.csv --material clay", "kiln.fp 1 --limits x --material clay")
+  expect furnace(clay_firing(), clay_limits, arguments) == stopped(2, "x: no such file or folder")
+}
+
+test "a material that has no limits is refused" {
+  expect furnace(clay_firing(), clay_limits, checking("glass"))
+    == stopped(2, "limits.csv: there are no limits for \"glass\"")
+}
+
+test "a second file of limits or a second material is refused, and not skipped" {
+  too_hot = file_of([heat(1010, 60), heat(20)])
+  loose = csv_of("clay,all,0,2000,,,,\nglass,all,0,2000,,,,")
+  (options, repeated) = each(
+    ("--limits limits.csv --limits loose.csv --material clay", "--limits"),
+    ("--limits loose.csv --material clay --material glass", "--material"),
+  )
+  expect furnace(too_hot, clay_limits, "kiln.fp 1 {options}", [("loose.csv", loose)])
+    == stopped(2, "{repeated} was given twice (see --help)")
+}
+
+test "a firing that's endless, lacks a setting or isn't in the file prints no timeline" {
+  kiln = OldWriter.pack([
     program(1, [heat(620, 60), hold(30), :link(2)]),
     program(2, [gas(:nitrogen), hold(), :repeat(2, 1), heat(20)]),
-    program(3, [gas(:argon), heat(950, 93), wait(), hold(150), heat(1010, 60), heat(20, 198)]),
     program(4, [wait(), :link(4)]),
   ])
-  scenarios.run(main, autostart: false, files: [("limits.csv", csv_of(clay))], () => {
-    write_file("kiln.fp", file)
-    scene()
-  })
+  (first, reason) = each(
+    (4, "endless loop: program 4, segment 2 links back to program 4"),
+    (2, "program 2, segment 2 inherits a hold time, but none has been set"),
+    (9, "there's no program 9"),
+  )
+  expect furnace(kiln, clay_limits, checking("clay", first)) == stopped(3, "kiln.fp: {reason}")
 }
 
-fn check(number: Int) -> CommandResult {
-  run_command("kiln.fp {number} --limits limits.csv --material clay")
+test "a damaged file of programs prints no timeline" {
+  expect furnace("FPRG\x01\0ab", clay_limits, checking("clay"))
+    == stopped(3, "kiln.fp: byte 6: its checksum is wrong")
 }
 
-test "a firing that's refused prints no timeline" with scenarios {
-  with_tool(() => {
-    expect check(4)
-      == stopped(3, "kiln.fp: endless loop: program 4, segment 2 links back to program 4")
-    expect check(2)
-      == stopped(3, "kiln.fp: program 2, segment 2 inherits a hold time, but none has been set")
-    expect check(9) == stopped(3, "kiln.fp: there's no program 9")
-    write_file("kiln.fp", "FPRG\x01\0ab")
-    expect check(1) == stopped(3, "kiln.fp: byte 6: its checksum is wrong")
-  })
+test "the largest file of programs is read, and one with a byte more is refused" {
+  kiln = OldWriter.pack(List.filled_by(255, at => program(at + 1, List.filled(255, heat(20, 1)))))
+  expect furnace(kiln, clay_limits, checking("clay", 255)).exit_code == 0
+  expect furnace(concat([kiln, "x"]), clay_limits, checking("clay", 255))
+    == stopped(3, "kiln.fp: it's larger than any file of furnace programs")
 }
 
-test "the largest file is read, and one with a byte more is refused" with scenarios {
-  file = OldWriter.pack(List.filled_by(255, at => program(at + 1, List.filled(255, heat(20, 1)))))
-  with_tool(() => {
-    write_file("kiln.fp", file)
-    expect check(255).exit_code == 0
-    write_file("kiln.fp", concat([file, "x"]))
-    expect check(255) == stopped(3, "kiln.fp: it's larger than any file of furnace programs")
-  })
-}
-
-test "readers that differ print no timeline" with scenarios {
+test "readers that differ print no timeline" {
   step = "(program 1, segment 1: ramp at 60 °C/h, 620 °C, air)"
   difference = "step 1 is {step} in the new one, and missing in the old"
-  with_tool(() => {
-    OldReader.expand.answer_next([])
-    expect check(1) == stopped(4, "kiln.fp: the readers differ: {difference}")
-  })
+  OldReader.expand.answer_next([])
+  expect furnace(clay_firing(), clay_limits, checking("clay"))
+    == stopped(4, "kiln.fp: the readers differ: {difference}")
 }
 
-test "wrong options and unreadable files" with scenarios {
-  with_tool(() => {
-    expect run_command("x 1 --limits limits.csv --material clay")
-      == stopped(2, "x: no such file or folder")
-    expect run_command("kiln.fp 1 --limits x --material clay")
-      == stopped(2, "x: no such file or folder")
-    expect run_command("kiln.fp 1 --limits limits.csv --material glass")
-      == stopped(2, "limits.csv: there are no limits for \"glass\"")
-    expect check(0).exit_code == 2 and check(256).exit_code == 2
-    expect run_command("kiln.fp 1").exit_code == 2
-    expect run_command("--help").stdout.contains("usage")
-  })
-}
-
-test "a second file of limits or a second material is refused, and not skipped" with scenarios {
-  with_tool(() => {
-    write_file("loose.csv", "{header}\nclay,all,0,2000,,,,\nglass,all,0,2000,,,,")
-    expect run_command("kiln.fp 3 --limits limits.csv --limits loose.csv --material clay")
-      == stopped(2, "--limits was given twice (see --help)")
-    expect run_command("kiln.fp 3 --limits loose.csv --material clay --material glass")
-      == stopped(2, "--material was given twice (see --help)")
-  })
-}
-
-test "a reader that goes away ends the tool with 141" with scenarios {
-  with_tool(() => {
-    process = start_command("kiln.fp 1 --limits limits.csv --material clay")
+// This has to act while the command is running, so it can't use `furnace`.
+test "an output that's closed early ends the command with 141" {
+  scenarios.run(main, autostart: false, files: [("limits.csv", clay_limits)], () => {
+    write_file("kiln.fp", clay_firing())
+    process = start_command(checking("clay"))
     process.close_output()
     expect process.wait_for_exit(1m) == 141
   })
