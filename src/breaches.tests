@@ -24,7 +24,7 @@ test "a fast ramp can stop on a band's edge, but not a degree past it" {
   expect check([heat(551, 500)], quartz) == [:in_band(0, 0, :too_fast)]
 }
 
-test "a ramp that goes nowhere has no speed" {
+test "a ramp that goes nowhere is never too fast" {
   expect check([heat(570, 60), heat(570, 999)], quartz) == []
 }
 

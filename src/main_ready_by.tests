@@ -35,7 +35,7 @@ test "the start is counted back over repeats and links" {
     == passed("Finishes after 33:30:00.", "To finish by 06:00, start by 20:30, 2 days before.")
 }
 
-test "midnight belongs to the day that it begins" {
+test "a start at midnight belongs to the day that it begins" {
   expect from_finish(furnace(drying(), body_and_peak, finishing_by("10:30")))
     == passed("Finishes after 10:30:00.", "To finish by 10:30, start by 00:00, the same day.")
 

@@ -91,7 +91,7 @@ test "a name can't add a line to the report, or send an escape to the terminal" 
   expect stdout.contains(" in a\u{fffd}No breaches\u{fffd} (0 to 999 °C)")
 }
 
-test "the output and the exit code are the models'" (moves: Moves, drawn: Rules) {
+test "the report and the exit code are the models'" (moves: Moves, drawn: Rules) {
   // Without these two, which cover the whole world, few firings would be within limits.
   low = Rule { from: 17, width: 4, heating: none, cooling: none, minutes: none, gas: none }
   rules = each(drawn[..] + [], [low, Rule { ..low, from: 21 }] + drawn)

@@ -37,7 +37,7 @@ test "a character that can't be seen doesn't hide a row from its material" {
   expect read("{header}\nclay,a,0,9,,,,\n{name},b,0,9,1,,,", "clay").bands.size == 2
 }
 
-test "nor does the kind of space between a name's words" {
+test "the kind of space between a name's words doesn't hide a row from its material" {
   name = each("red  clay", "red\u{a0}clay", "red\tclay", "red\u{2028}clay")
   expect read(
     "{header}\nred clay,a,0,9,,,,\n{name},b,0,9,1,,,\nredclay,c,0,9,,,,",
@@ -46,7 +46,7 @@ test "nor does the kind of space between a name's words" {
 }
 
 // An editor curls quotes and lengthens dashes as they're typed, and a data sheet has subscripts.
-test "nor does the way that a name is typeset" {
+test "the way that a name is typeset doesn't hide a row from its material" {
   (plain, typeset) = each(
     ("low-fire", "low\u{2011}fire"),
     ("clay - red", "clay \u{2013} red"),
@@ -82,7 +82,7 @@ test "no dash, space or unseen character in Unicode splits a material in two" {
   expect chars.filter(char => not is_one_material("a{plain}b", "a{char}b")) == []
 }
 
-test "nor does a curled quote, a minus sign, or another form of any letter or number" {
+test "no curled quote, minus sign, or other form of a letter or number splits a material in two" {
   expect is_one_material("'a' \"b\" -c", "\u{2018}a\u{2019} \u{201c}b\u{201d} \u{2212}c")
   for char in chars_with("Letter") + chars_with("Number") {
     plain = unicode.nfkd("{char}")
@@ -131,7 +131,7 @@ test "i is one letter in either case, dotted or not, whatever marks it has" (mar
   }
 }
 
-test "every accent counts, except the dot of an i" {
+test "every accent counts in a material's name, except the dot of an i" {
   marks = chars_with("Mark").filter(mark => not unicode.is_default_ignorable(mark))
   expect marks.filter(mark => is_one_material("i", "i{mark}")) == ['\u{307}']
 
@@ -177,7 +177,7 @@ test "a row with anything in it is never skipped as blank" {
   expect complaint("{header}\nclay,a,0,9,,,,\n{cells.join(",")}").contains("line 3")
 }
 
-test "nor is one that's shorter or longer than the header" {
+test "a short or long row with anything in it is refused, and not skipped as blank" {
   var cells = List.filled(each(1, 2, 7, 9, 12), " ")
   cells[each(0..cells.size)] = each("1", `","`, `""""`)
   expect complaint("{header}\nclay,a,0,9,,,,\n{cells.join(",")}")
@@ -326,7 +326,7 @@ test "no row or limit is lost, wherever it stands" (drawn: List<Drawn>, first_co
   }
 }
 
-test "the last row of a long file counts" {
+test "the last row of a long file of limits counts" {
   rows = "clay,a,0,9,,,,\nglass,a,0,9,,,,\n".repeat(1000)
   bands = read("{header}\n{rows}clay,last,0,9,0,,,", "clay").bands
   expect bands.size == 1001 and bands[1000].max_heating == 0

@@ -26,7 +26,7 @@ test "settings are inherited across a link, which doesn't come back" {
   expect steps[3].place == Place { program: 2, segment: 1 }
 }
 
-test "a second pass inherits from the end of the first" {
+test "a repeat's second pass inherits from the end of its first" {
   steps = expanded([program(1, [heat(100, 50), heat(200), heat(100, 70), :repeat(2, 1)])])
   rates: List<Action> = [:ramp(50), :ramp(50), :ramp(70), :ramp(70), :ramp(70)]
   expect steps.map(step => step.action) == rates
@@ -38,7 +38,7 @@ test "repeats can nest and overlap" {
     == [1, 2, 1, 2, 4, 2, 1, 2, 4]
 }
 
-test "what can't be run is refused" {
+test "the old reader refuses a missing program, an unset setting and an endless loop" {
   expect expanded([program(2, [])]) fails OldRefusal.no_program
   expect expanded([program(1, [:link(2)])]) fails OldRefusal.no_program
   expect expanded([program(1, [each(heat(100), hold())])]) fails OldRefusal.unset

@@ -31,7 +31,7 @@ test "two programs can't share a number" {
   expect OldWriter.pack([program(1, []), program(1, [])]) fails Unwritable {}
 }
 
-test "a name has to be short, printable ASCII" {
+test "a program's name has to be short, printable ASCII" {
   name = each("THIRTEEN LONG", "é", "a\nb", "a\0b")
   expect OldWriter.pack([Program { number: 1, name, segments: [] }]) fails Unwritable {}
 }

@@ -12,7 +12,7 @@ test "two digits on each side are read exactly when they're a time of day" {
   }
 }
 
-test "no other spelling of a time is read" {
+test "a time of day that isn't spelled as HH:MM isn't read" {
   wrong_lengths = [
     "", ":", "6:00", "06:0", "006:0", "6:000", "006:00", "0600", "06:00:00", "06:00\n",
   ]
@@ -33,7 +33,7 @@ test "a firing may finish exactly on time, and its start is rounded down" {
   expect counted_back(7, 5, 61) == ("07:03", 0)
 }
 
-test "days are counted on the calendar" {
+test "the days from a start to its finish are counted on the calendar" {
   expect counted_back(0, 0, 0) == ("00:00", 0)
   expect counted_back(0, 0, 1) == ("23:59", 1)
   expect counted_back(6, 0, 6 * 3600) == ("00:00", 0)

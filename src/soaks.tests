@@ -19,18 +19,18 @@ test "a soak carries on across steps and repeats, and on either edge" {
     == found(1, 4 * 3660)
 }
 
-test "leaving by a degree ends it, and the earliest of equal soaks is the one shown" {
+test "leaving the band by a degree ends a soak, and the earliest of equal soaks is the one shown" {
   expect soaks_of([heat(401, 100), heat(299), heat(401)]) == found(0, 3600)
   expect soaks_of([heat(401, 100), heat(300), hold(1)]) == found(1, 3660)
 }
 
-test "a gas that the band doesn't allow ends it, even for no time" {
+test "a gas that the band doesn't allow ends a soak, even for no time" {
   expect soaks_of([heat(300, 100), hold(2), gas(:argon), gas(:air), hold(3)]) == found(4, 180)
   expect soaks_of([heat(300, 100), hold(2), gas(:oxygen), gas(:air), hold(3)]) == found(1, 300)
   expect soaks_of([gas(:argon), heat(350, 100), hold(2), wait(), gas(:air)]) == no_soak
 }
 
-test "each ramp's time is rounded down" {
+test "each ramp's time toward a soak is rounded down" {
   expect soaks_of([heat(301, 70), heat(370)]) == found(0, 3599)
 }
 
@@ -41,19 +41,19 @@ test "a stretch with no time and no wait isn't a soak, and isn't where one is sh
   expect soaks_of(instant + [wait()]) == found(5, 0, has_wait: true)
 }
 
-test "a wait adds no time and ends nothing, and is noted in any of the band's soaks" {
+test "a wait adds no time to a soak and doesn't end it, and is noted in any of the band's soaks" {
   expect soaks_of([heat(300, 100), hold(1), wait(), hold()]) == found(1, 120, has_wait: true)
   expect soaks_of([heat(401, 100), heat(400), wait()]) == found(0, 3600, has_wait: true)
   expect soaks_of([wait(), heat(401, 100), wait()]) == found(1, 3600)
 }
 
-test "nothing counts once the firing has been above the temperature that it has to come before" {
+test "nothing counts toward a soak once the firing has been above its soak_before_c" {
   segments: List<Segment> = [heat(600, 100), heat(300, 50), wait()]
   expect soaks_of(segments, before: each(400, 599)) == found(0, 3600)
   expect soaks_of(segments, before: each(600, Int.max_value())) == found(1, 7200, has_wait: true)
 }
 
-test "a firing starts out above 19 °C" {
+test "a soak_before_c below 20 °C has been passed from the start" {
   cold = Band { name: "cold", from: 0, to: 10 }
   expect soaks_of([heat(10, 60), hold(1)], 19, cold) == no_soak
   expect soaks_of([heat(10, 60), hold(1)], 20, cold) == found(1, 60)
@@ -71,7 +71,7 @@ test "the soak is that of a walk through each second" (moves: Moves, rule: Rule,
   expect agrees_with_model(moves, rule, need)
 }
 
-test "so is that of every firing of four moves around a band" {
+test "the soak is the model's for every firing of four moves around a band" {
   rule = Rule { from: 21, width: 2, heating: none, cooling: none, minutes: none, gas: :air }
   need = Need { minutes: 1, margin: each(none, 0) }
   choices: List<Move> = [
