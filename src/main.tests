@@ -1,7 +1,7 @@
 // Runs the real main, and the real C, on a simulated machine. The tests here are of wrong options,
 // refused firings and exit codes. Each other subject has a file of its own, named main_….tests.
 import server/scenarios { CommandResult, run_command, start_command, write_file }
-import ./fixtures { clay, csv_of, file_of, gas, heat, hold, program, wait }
+import ./fixtures { clay, csv_of, file_of, gas, heat, hold, porcelain, program, wait }
 import ./old_reader { OldReader }
 import ./old_writer { OldWriter }
 
@@ -87,6 +87,28 @@ test "a firing that's endless, lacks a setting or isn't in the file prints no ti
     (9, "there's no program 9"),
   )
   expect furnace(kiln, clay_limits, checking("clay", first)) == stopped(3, "kiln.fp: {reason}")
+}
+
+test "a loop or an unset hold time that's reached by a link refuses the firing" {
+  (linked, reason) = each(
+    (
+      program(2, [hold(30), :link(1)]),
+      "endless loop: program 2, segment 2 links back to program 1",
+    ),
+    (
+      program(2, [hold(), heat(20)]),
+      "program 2, segment 1 inherits a hold time, but none has been set",
+    ),
+  )
+  kiln = OldWriter.pack([program(1, [heat(120, 60), :link(2)]), linked])
+  expect furnace(kiln, csv_of(porcelain), checking("porcelain")) == stopped(3, "kiln.fp: {reason}")
+}
+
+test "a temperature that was changed after its file was written is refused" {
+  var kiln = file_of([heat(120, 60), hold(30), heat(20)])
+  kiln[21] = 121  // This is the low byte of the first target.
+  expect furnace(kiln, csv_of(porcelain), checking("porcelain"))
+    == stopped(3, "kiln.fp: byte 31: its checksum is wrong")
 }
 
 test "a damaged file of programs prints no timeline" {

@@ -1,4 +1,4 @@
-// How the command takes a file of limits that has blank rows or stray quotes, or was cut short.
+// How the command takes a file of limits that has blank rows or stray characters, or was cut short.
 import server/scenarios { CommandResult }
 import ./fixtures {
   csv_of, file_of, gas, glaze_firing, header, heat, hold, porcelain, soak_columns,
@@ -37,6 +37,15 @@ test "stray quotes that join two lines of the limits refuse them" {
   rows = porcelain.replace("quartz", "\"quartz").replace("body", "body\"")
   expect furnace(file_of([]), csv_of(rows), checking("porcelain"))
     == stopped(2, "limits.csv: line 3: the band's name has a line break")
+}
+
+test "a lone carriage return refuses the limits, even as their last character" {
+  text = sample_limits.replace("\n", "\r\n").trim_suffix("\n")
+  expect furnace(file_of([heat(120, 60), hold(30), heat(20)]), text, checking("porcelain"))
+    == stopped(
+      2,
+      "limits.csv: a CR isn't followed by an LF, on line 5 (a line has to end in LF or CRLF)",
+    )
 }
 
 const cut_warning = "The limits don't end in a line break, so they may have been cut short."

@@ -1,6 +1,8 @@
 // When the command says to start, with --ready-by.
 import server/scenarios { CommandResult }
-import ./fixtures { clay, csv_of, file_of, header, heat, hold, program, soak_columns, wait }
+import ./fixtures {
+  clay, csv_of, file_of, header, heat, hold, porcelain, program, soak_columns, wait,
+}
 import ./main { checking, from_finish, furnace, stopped }
 import ./old_writer { OldWriter }
 import ./programs { Segment }
@@ -88,6 +90,28 @@ test "a firing with breaches gets its start too, after its hot end" {
     checking("porcelain", options: "--ready-by 23:59"),
   )
   expect from_finish(outcome) == CommandResult { exit_code: 1, stdout }
+}
+
+test "a wait for the load makes every later time a minimum, and the start the latest" {
+  stdout = """
+    Program 1: P1
+    Expanded to 5 steps, the same as the old reader's.
+
+     step  segment        start     length  from °C  to °C  gas       action
+        1  1/1          0:00:00    9:40:00       20    600  air       ramp at 60 °C/h
+        2  1/2          9:40:00       open      600    600  air       wait for the load
+        3  1/3        >=9:40:00    4:10:00      600   1100  air       ramp at 120 °C/h
+        4  1/4       >=13:50:00    4:10:00     1100    600  air       ramp at 120 °C/h
+        5  1/5       >=18:00:00   11:36:00      600     20  air       ramp at 50 °C/h
+
+    Finishes after 29:36:00 at the earliest, since a wait has no fixed length.
+    To finish by 06:00, start by 00:24, 1 day before, at the latest. It may still finish late, since a wait has no fixed length.
+
+    No breaches of the limits for porcelain (4 bands).
+
+    """
+  kiln = file_of([heat(600, 60), :run(:wait(:load)), heat(1100, 120), heat(600), heat(20, 50)])
+  expect furnace(kiln, csv_of(porcelain), finishing_by("06:00")) == CommandResult { stdout }
 }
 
 test "a wait anywhere means that no start is promised to finish in time" {

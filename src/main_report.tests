@@ -1,6 +1,6 @@
 // The timeline and the breaches that the command prints.
 import server/scenarios { CommandResult }
-import ./fixtures { clay, csv_of, file_of, gas, header, heat, hold, program, wait }
+import ./fixtures { clay, csv_of, file_of, gas, header, heat, hold, porcelain, program, wait }
 import ./main { checking, furnace }
 import ./old_writer { OldWriter }
 import ./small_world {
@@ -32,6 +32,48 @@ test "a firing within its limits gets its timeline, and no breaches" {
     program(2, [gas(:nitrogen), hold(), :repeat(2, 1), heat(20)]),
   ])
   expect furnace(kiln, csv_of(clay), checking("clay")) == CommandResult { stdout }
+}
+
+test "settings carry over repeats and a link, and the segments after the link never run" {
+  stdout = """
+    Program 1: P1
+    Expanded to 12 steps, the same as the old reader's.
+
+     step  segment        start     length  from °C  to °C  gas       action
+        1  1/1          0:00:00    9:40:00       20    600  air       ramp at 60 °C/h
+        2  1/2          9:40:00    4:10:00      600   1100  air       ramp at 120 °C/h
+        3  1/3         13:50:00    1:00:00     1100   1050  air       ramp at 50 °C/h
+        4  1/4         14:50:00    0:10:00     1050   1050  air       hold for 10 min
+        5  1/4         15:00:00    0:10:00     1050   1050  air       hold for 10 min
+        6  1/6         15:10:00    1:00:00     1050   1100  air       ramp at 50 °C/h
+        7  1/7         16:10:00    0:12:00     1100   1080  air       ramp at 100 °C/h
+        8  1/6         16:22:00    0:12:00     1080   1100  air       ramp at 100 °C/h
+        9  1/7         16:34:00    0:12:00     1100   1080  air       ramp at 100 °C/h
+       10  2/1         16:46:00    0:10:00     1080   1080  air       hold for 10 min
+       11  2/2         16:56:00    4:48:00     1080    600  air       ramp at 100 °C/h
+       12  2/3         21:44:00   11:36:00      600     20  air       ramp at 50 °C/h
+
+    Finishes after 33:20:00.
+
+    No breaches of the limits for porcelain (4 bands).
+
+    """
+  kiln = OldWriter.pack([
+    program(1, [
+      heat(600, 60),
+      heat(1100, 120),
+      heat(1050, 50),
+      hold(10),
+      :repeat(4, 1),
+      heat(1100),
+      heat(1080, 100),
+      :repeat(6, 1),
+      :link(2),
+      heat(1400, 300),
+    ]),
+    program(2, [hold(), heat(600), heat(20, 50)]),
+  ])
+  expect furnace(kiln, csv_of(porcelain), checking("porcelain")) == CommandResult { stdout }
 }
 
 test "a firing with a wait gets minimum times, and each step's breaches are listed" {
@@ -71,6 +113,41 @@ test "a firing with a wait gets minimum times, and each step's breaches are list
     program(3, [gas(:argon), heat(950, 93), wait(), hold(150), heat(1010, 60), heat(20, 198)]),
   ])
   expect furnace(kiln, csv_of(clay), checking("clay", 3)) == CommandResult { exit_code: 1, stdout }
+}
+
+test "the gas can be switched on an edge, but a hold there of no time is in both bands" {
+  stdout = """
+    Program 1: P1
+    Expanded to 8 steps, the same as the old reader's.
+
+     step  segment        start     length  from °C  to °C  gas       action
+        1  1/1          0:00:00    9:40:00       20    600  air       ramp at 60 °C/h
+        2  1/2          9:40:00    0:00:00      600    600  nitrogen  switch gas
+        3  1/3          9:40:00    4:10:00      600   1100  nitrogen  ramp at 120 °C/h
+        4  1/4         13:50:00    4:10:00     1100    600  nitrogen  ramp at 120 °C/h
+        5  1/5         18:00:00    0:00:00      600    600  hydrogen  switch gas
+        6  1/6         18:00:00    0:00:00      600    600  hydrogen  hold for 0 min
+        7  1/7         18:00:00    0:00:00      600    600  air       switch gas
+        8  1/8         18:00:00   11:36:00      600     20  air       ramp at 50 °C/h
+
+    Finishes after 29:36:00.
+
+    1 breach of the limits for porcelain (4 bands).
+      step 6 (program 1, segment 6): uses hydrogen in burnout (0 to 600 °C), which allows only air, oxygen
+
+    """
+  kiln = file_of([
+    heat(600, 60),
+    gas(:nitrogen),
+    heat(1100, 120),
+    heat(600),
+    gas(:hydrogen),
+    hold(0),
+    gas(:air),
+    heat(20, 50),
+  ])
+  expect furnace(kiln, csv_of(porcelain), checking("porcelain"))
+    == CommandResult { exit_code: 1, stdout }
 }
 
 test "a breach names the segment that has to change, after a link and on each pass" {

@@ -144,6 +144,36 @@ test "rounding can leave a soak short, and reaching a temperature isn't passing 
   expect from_finish(outcome) == CommandResult { exit_code: 1, stdout }
 }
 
+test "a row that only asks for a soak covers a gap, and each half of a band has its own time" {
+  rows = """
+    porcelain,burnout,0,600,150,150,,air oxygen,
+    porcelain,quartz inversion,550,600,60,50,,,
+    porcelain,mature,600,1300,,,,,90
+    porcelain,peak,1200,1250,,,120,,
+    porcelain,peak,1250,1300,,,120,air,
+    """
+  stdout = """
+    Program 1: P1
+    Expanded to 5 steps, the same as the old reader's.
+
+     step  segment        start     length  from °C  to °C  gas       action
+        1  1/1          0:00:00    9:40:00       20    600  air       ramp at 60 °C/h
+        2  1/2          9:40:00    5:40:00      600   1280  air       ramp at 120 °C/h
+        3  1/3         15:20:00    1:30:00     1280   1280  air       hold for 90 min
+        4  1/4         16:50:00    5:40:00     1280    600  air       ramp at 120 °C/h
+        5  1/5         22:30:00   11:36:00      600     20  air       ramp at 50 °C/h
+
+    Finishes after 34:06:00.
+
+    Longest soak in mature (600 to 1300 °C): 12:50:00 from step 2, needs 90 min.
+    No breaches of the limits for porcelain (5 bands).
+
+    """
+  kiln = file_of([heat(600, 60), heat(1280, 120), hold(90), heat(600), heat(20, 50)])
+  expect furnace(kiln, csv_of(rows, ",min_soak_minutes"), checking("porcelain"))
+    == CommandResult { stdout }
+}
+
 test "another material's soak that's longer than its time limit refuses the limits" {
   rows = "{soaked_porcelain}\nstoneware,peak,1150,1250,,,60,,61,"
   expect furnace(maturing_firing(), csv_of(rows, soak_columns), checking("porcelain"))
