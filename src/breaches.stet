@@ -1,5 +1,5 @@
 // Checks a planned firing against a material's bands.
-import ./materials { Band, Limit }
+import ./bands { Band, Limit }
 import ./programs { Celsius, Gas }
 import ./soaks
 import ./steps { max_steps }

@@ -1,5 +1,5 @@
+import ./bands { SoakNeed }
 import ./fixtures { gas, heat, hold, steps_of, wait }
-import ./materials { SoakNeed }
 import ./programs { Segment }
 import ./small_world { Moves, Rule, model_breaches, segments_of }
 import ./timeline

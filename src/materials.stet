@@ -2,28 +2,8 @@
 // material.
 import csv
 import unicode
-import ./programs { Celsius, Gas }
-
-pub type Limit = Int where it >= 0
-
-pub type SoakMinutes = Int where it >= 1
-
-// One unbroken stretch in a band, which has to come before the firing is first above `before` °C.
-pub data SoakNeed { minutes: SoakMinutes, before: Int? = none }
-
-// A limit that's none doesn't apply. Bands may overlap, and then each of them applies.
-pub data Band {
-  name: Text,
-  from: Celsius,
-  to: Celsius,
-  max_heating: Limit? = none,  // in °C an hour
-  max_cooling: Limit? = none,
-  max_minutes: Limit? = none,  // in the band, over the whole firing
-  gases: List<Gas>? = none,
-  soak: SoakNeed? = none,
-} where from < to and (soak?.before else to) >= to
-
-pub fn Band.allows(self, gas: Gas) -> Bool { @gases?.has(gas) else true }
+import ./bands { Band, Limit, SoakMinutes, SoakNeed }
+import ./programs { Celsius, Gas, gas_names }
 
 // `others` has the rest of the file's materials, in the order of their first rows.
 pub data Material {
@@ -332,5 +312,3 @@ fn read_gases(names: [Str]) -> List<Gas> {
 
   gases
 }
-
-pub fn gas_names(gases: [Gas]) -> Text { gases.map(gas => gas.name).join(", ") }

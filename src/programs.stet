@@ -12,6 +12,8 @@ pub type Times = Int where 1 <= it <= 255
 pub type Gas = air | nitrogen | argon | oxygen | hydrogen
 pub type Event = operator | load
 
+pub fn gas_names(gases: [Gas]) -> Text { gases.map(gas => gas.name).join(", ") }
+
 // A segment that makes the furnace do something. A rate or a hold time that's none is inherited
 // from the last segment that ran and had one.
 pub type Instruction =

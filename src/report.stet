@@ -1,8 +1,10 @@
 // Words a firing's timeline and its breaches, a line at a time.
 import printf
+import ./bands { Band, SoakNeed }
 import ./breaches { Breach, Fault, Span }
 import ./firings { Firing }
-import ./materials { Band, Material, OtherMaterial, SoakNeed }
+import ./materials { Material, OtherMaterial }
+import ./programs { gas_names }
 import ./schedule { TimeOfDay }
 import ./soaks
 import ./timeline { Elapsed, Stage, Timeline, clock }
@@ -325,7 +327,7 @@ fn fault_words(fault: Fault, stage: Stage, band: Band, planned: Timeline) -> Tex
     }
     :wrong_gas => {
       allowed = band.gases else panic("it broke a limit")
-      "uses {stage.step.gas.name} {in_band}, which allows only {materials.gas_names(allowed)}"
+      "uses {stage.step.gas.name} {in_band}, which allows only {gas_names(allowed)}"
     }
     :too_long => {
       limit = band.max_minutes else panic("it broke a limit")

@@ -1,7 +1,7 @@
 // Drawn firings and limits, with slow models of their breaches, soaks, timeline and start. The
 // models share no code with the program.
+import ./bands { Band }
 import ./fixtures { gas, heat, hold, wait }
-import ./materials { Band }
 import ./programs { Gas, Segment }
 import ./schedule { TimeOfDay }
 

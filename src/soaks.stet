@@ -1,8 +1,8 @@
 // Finds the longest unbroken stretch that a firing is sure to spend in a band.
 part soaks_rules
 
+import ./bands { Band, SoakNeed }
 import ./breaches
-import ./materials { Band, SoakNeed }
 import ./steps { max_steps }
 import ./timeline { Stage, StageSeconds }
 
