@@ -4,6 +4,7 @@ import csv
 import unicode
 import ./bands { Band, Limit, SoakMinutes, SoakNeed }
 import ./programs { Celsius, Gas, gas_names }
+import ./spelling { key_of }
 
 // `others` has the rest of the file's materials, in the order of their first rows.
 pub data Material {
@@ -96,50 +97,6 @@ pub fn read(text: Str, name: Str) -> Material {
 
   may_be_cut_short = not text.ends_with("\n") and not text.ends_with("\r")
   Material { name, bands, others: others_of(rows, key), may_be_cut_short }
-}
-
-// A row whose name doesn't match is another material's. So case is ignored, and so are invisible
-// characters and the way that the name is typeset, which are easy to miss in a spreadsheet.
-fn key_of(name: Str) -> Text {
-  var plain = ""
-  for char in unicode.nfkc(name).chars {
-    if plain_form(char) is some(shown) { plain.push_char(shown) }
-  }
-
-  with_one_i(unicode.name_key(plain.words().list().join(" ")))
-}
-
-const dot_above: Char = '\u{307}'
-
-// Folding case leaves ı as it is, and turns İ into an i and a separate dot. This makes both an i.
-fn with_one_i(take folded: Text) -> Text {
-  if not folded.contains("ı") and not folded.contains("{dot_above}") { return folded }
-
-  var key = "", is_over_i = false
-  for char in unicode.nfd(folded.replace("ı", "i")).chars {
-    if char == dot_above and is_over_i { continue }
-    is_over_i = char == 'i' or (is_over_i and goes_before_dot(char))
-    key.push_char(char)
-  }
-
-  unicode.name_key(key)  // This puts the accents back on their letters, as they are in `folded`.
-}
-
-// Whether it's a mark that Unicode sorts between a letter and its dot, as it does those below.
-fn goes_before_dot(char: Char) -> Bool { unicode.nfd("{dot_above}{char}") == "{char}{dot_above}" }
-
-// The character as a keyboard has it, or none if it's invisible.
-fn plain_form(char: Char) -> Char? {
-  category = unicode.category(char)
-  if char.is_space() { return ' ' }
-  if category is :dash_punctuation or char == '−' { return '-' }
-  if char is '‘' | '’' | '‚' | '‛' { return '\'' }
-  if char is '“' | '”' | '„' | '\u{201f}' { return '"' }
-  if category is :format or unicode.is_default_ignorable(char) or char.is_unsafe_to_print() {
-    return none
-  }
-
-  char
 }
 
 // `key` is that of the row's material.
