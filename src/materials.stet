@@ -3,6 +3,7 @@
 import csv
 import unicode
 import ./bands { Band, Limit, SoakMinutes, SoakNeed }
+import ./blank_rows { with_blank_rows_emptied }
 import ./programs { Celsius, Gas, gas_names }
 import ./spelling { key_of }
 
@@ -117,30 +118,6 @@ fn read_rows(text: Str) -> List<FiledRow> {
   }
 
   rows
-}
-
-// A reader with column names only skips empty lines, so each blank row becomes as many of those as
-// it took up. Invalid CSV is left as it is, for that reader to refuse.
-fn with_blank_rows_emptied(text: Str) -> Text {
-  unmarked = without_displaced_mark(text)
-  var lines = unmarked.split('\n').list(), reader = csv.reader(unmarked, ',')
-  while (reader.next() catch _ { false }) {
-    if not reader.row.all(cell => cell.is_blank()) { continue }
-    line_breaks = reader.row.join("").count("\n")
-    for number in reader.line..=reader.line + line_breaks {
-      edit line = lines.get(number - 1) else panic("the row was read from these lines")
-      line = ""
-    }
-  }
-
-  lines.join("\n")
-}
-
-// Blank rows that are put above a header move its byte-order mark to where no reader expects one.
-fn without_displaced_mark(text: Str) -> Text {
-  (blanks, rest) =
-    unicode.split_prefix_where(text, char => char is ',' | '"' or "{char}".is_blank())
-  blanks.replace("\n\u{feff}", "\n") + rest
 }
 
 spec fn are_bands_of(rows: [FiledRow], key: Str, bands: [Band]) -> Bool {
