@@ -8,7 +8,7 @@ import io
 import system
 import ./breaches
 import ./firings { Firing }
-import ./materials { Material }
+import ./materials { LimitsFile }
 import ./packed
 import ./programs { ProgramNumber }
 import ./report
@@ -47,12 +47,12 @@ table Outcome   | exit_code: u8 {
 
 type Failure { outcome: Outcome, message: Text }
 
-fn read_material(options: Options) -> Material {
+fn read_limits(options: Options) -> LimitsFile {
   claim if succeeds {
     any io.read_text(path, _) returned text {
       path == options.limits.path()
-        and materials.read(text, options.material) returns material
-        and material == result
+        and materials.read(text, options.material) returns limits
+        and limits == result
     }
   }
 
@@ -100,12 +100,12 @@ fn read_firing(options: Options) -> Firing {
 // Whether the firing and the material that the options name have been read from their files, and
 // this is the truth about whether that firing is within that material's limits.
 spec fn is_verdict(options: Options, is_within_limits: Bool) -> Bool {
-  any read_material(for_material) returned material {
+  any read_limits(for_limits) returned limits {
     any read_firing(for_firing) returned firing {
-      identical(for_material, options)
+      identical(for_limits, options)
         and identical(for_firing, options)
         and timeline.plan(firing.steps) returns _
-        and breaches.keeps_limits(timeline.plan(firing.steps).stages, material.bands)
+        and breaches.keeps_limits(timeline.plan(firing.steps).stages, limits.material.bands)
           == is_within_limits
     }
   }
@@ -119,9 +119,9 @@ fn run(options: Options) -> Outcome {
   claim if fails Failure(failure) { failure.outcome.exit_code >= 2 }
 
   // The report is on the firing and the material that were read, and no verdict comes without it.
-  claim before report.write(shown, _, limits, _, _, _) {
+  claim before report.write(shown, _, applied, _, _, _) {
     (last read_firing returned fired and fired == shown)
-      and (last read_material returned chosen and chosen == limits)
+      and (last read_limits returned chosen and chosen == applied)
   }
 
   claim if succeeds { report.write returned _ }
@@ -129,12 +129,12 @@ fn run(options: Options) -> Outcome {
   // Its start is counted back from the time that was asked for.
   claim before report.write(_, _, _, _, ready_by, _) { ready_by == options.ready_by }
 
-  material = read_material(options)
+  limits = read_limits(options)
   firing = read_firing(options)
   planned = timeline.plan(firing.steps)
-  found = breaches.find(planned.stages, material.bands)
+  found = breaches.find(planned.stages, limits.material.bands)
   io.with_stdout(add => {
-    report.write(firing, planned, material, found, options.ready_by, line => add("{line}\n"))
+    report.write(firing, planned, limits, found, options.ready_by, line => add("{line}\n"))
   }) catch e {
     fail Failure { outcome: :output_lost, message: "the output is incomplete: {e}" }
   }

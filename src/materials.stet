@@ -1,5 +1,7 @@
-// The engineers' limits, which are a CSV file with a row for each temperature band of each
-// material.
+// Reads and checks the engineers' limits, which are a CSV file with a row for each temperature band
+// of each material.
+part materials_rules
+
 import csv
 import unicode
 import ./bands { Band, Limit, SoakMinutes, SoakNeed }
@@ -7,12 +9,13 @@ import ./blank_rows { with_blank_rows_emptied }
 import ./programs { Celsius, Gas, gas_names }
 import ./spelling { key_of }
 
-// `others` has the rest of the file's materials, in the order of their first rows.
-pub data Material {
-  name: Text,
-  bands: List<Band>,
-  others: List<OtherMaterial>,
-  may_be_cut_short: Bool,  // The file doesn't end in a line break.
+pub data Material { name: Text, bands: List<Band> }
+
+// A file of limits, as it was read for one material.
+pub data LimitsFile {
+  material: Material,
+  others: List<OtherMaterial>,  // the rest of its materials, in the order of their first rows
+  may_be_cut_short: Bool,       // It doesn't end in a line break.
 }
 
 pub data OtherMaterial { name: Text, row_count: Size }
@@ -32,6 +35,9 @@ data Row {
 
 Row is csv.Csv
 
+// `key` is that of the row's material.
+data FiledRow { line: Size, key: Text, row: Row }
+
 const optional_columns = ["min_soak_minutes", "soak_before_c"]
 
 pub data BadLimits { message: Text }
@@ -40,41 +46,18 @@ BadLimits is Shown {
   fn text(self) -> Text { @message }
 }
 
-// Whether the band has all that the row says, and nothing more.
-spec fn is_band_of(row: Row, band: Band) -> Bool {
-  band.name == row.band
-    and band.from == row.from_c
-    and band.to == row.to_c
-    and band.max_heating == row.max_heating_c_per_h
-    and band.max_cooling == row.max_cooling_c_per_h
-    and band.max_minutes == row.max_minutes
-    and band.soak?.minutes == row.min_soak_minutes
-    and band.soak?.before == row.soak_before_c
-    and if row.gases is some(names) and not names.is_blank() {
-      band.gases is some(gases) and are_named(gases, names.words().list())
-    } else {
-      band.gases is none
-    }
-}
-
-spec fn are_named(gases: [Gas], names: [Str]) -> Bool {
-  every gas: Gas {
-    gases.has(gas) == any name in names { name.lower_ascii() == gas.name }
-  }
-}
-
-// Returns one material's bands, once every row of the file has been checked.
-pub fn read(text: Str, name: Str) -> Material {
+// Picks out one material's bands, once every row of the file has been checked.
+pub fn read(text: Str, name: Str) -> LimitsFile {
   // Each of the material's rows is one of its bands, in order and with all of its limits.
   claim if succeeds {
-    read_rows(text) returns rows and are_bands_of(rows, key_of(name), result.bands)
+    read_rows(text) returns rows and are_bands_of(rows, key_of(name), result.material.bands)
   }
 
   // Every other row is counted under its own material's name, so none is dropped in silence.
   claim if succeeds {
     read_rows(text) returns rows
       and are_others_of(rows, key_of(name), result.others)
-      and result.bands.size + result.others.sum(other => other.row_count) == rows.size
+      and result.material.bands.size + result.others.sum(other => other.row_count) == rows.size
   }
 
   // A file that stops partway through a line is never taken to be whole.
@@ -97,11 +80,8 @@ pub fn read(text: Str, name: Str) -> Material {
   }
 
   may_be_cut_short = not text.ends_with("\n") and not text.ends_with("\r")
-  Material { name, bands, others: others_of(rows, key), may_be_cut_short }
+  LimitsFile { material: Material { name, bands }, others: others_of(rows, key), may_be_cut_short }
 }
-
-// `key` is that of the row's material.
-data FiledRow { line: Size, key: Text, row: Row }
 
 fn read_rows(text: Str) -> List<FiledRow> {
   emptied = with_blank_rows_emptied(text)
@@ -120,9 +100,17 @@ fn read_rows(text: Str) -> List<FiledRow> {
   rows
 }
 
-spec fn are_bands_of(rows: [FiledRow], key: Str, bands: [Band]) -> Bool {
-  own = rows.filter(filed => filed.key == key)
-  bands.size == own.size and every at, band in bands { is_band_of(own[at].row, band) }
+// A column that was silently skipped would look like a limit that had been checked.
+fn check_columns(names: [Text]) {
+  known = csv.column_names<Row>()
+  if names.first_where(name => not known.has(name)) is some(unknown) {
+    fail BadLimits { message: "the column \"{unknown}\" isn't one of {known.join(", ")}" }
+  }
+
+  required = known.filter(name => not optional_columns.has(name))
+  if required.first_where(name => not names.has(name)) is some(missing) {
+    fail BadLimits { message: "the column \"{missing}\" is missing" }
+  }
 }
 
 fn bands_of(rows: [FiledRow], key: Str) -> List<Band> {
@@ -135,53 +123,6 @@ fn bands_of(rows: [FiledRow], key: Str) -> List<Band> {
   }
 
   bands
-}
-
-// Whether the entry counts the rows that have this key, and is spelled as the first of them is.
-spec fn is_entry_for(rows: [FiledRow], key: Str, other: OtherMaterial) -> Bool {
-  rows.first_where(filed => filed.key == key) is some(first)
-    and other.name == unicode.trim(first.row.material)
-    and other.row_count == rows.count(filed => filed.key == key)
-}
-
-spec fn are_others_of(rows: [FiledRow], key: Str, others: [OtherMaterial]) -> Bool {
-  every filed in rows {
-    filed.key == key or any other in others { is_entry_for(rows, filed.key, other) }
-  }
-}
-
-fn others_of(rows: [FiledRow], key: Str) -> List<OtherMaterial> {
-  claim are_others_of(rows, key, result)
-  claim result.sum(other => other.row_count) + rows.count(filed => filed.key == key) == rows.size
-
-  var others = Map<Text, OtherMaterial>()
-  for at, filed in rows {
-    invariant not others.has(key)
-    invariant every earlier in rows[..at] { earlier.key == key or others.has(earlier.key) }
-    invariant every other_key, other in others { is_entry_for(rows[..at], other_key, other) }
-    invariant others.values().sum(other => other.row_count)
-        + rows[..at].count(earlier => earlier.key == key)
-      == at
-
-    if filed.key == key { continue }
-    name = unicode.trim(filed.row.material)
-    others.get_or_insert(filed.key, OtherMaterial { name, row_count: 0 }).row_count += 1
-  }
-
-  others.values()
-}
-
-// A column that was silently skipped would look like a limit that had been checked.
-fn check_columns(names: [Text]) {
-  known = csv.column_names<Row>()
-  if names.first_where(name => not known.has(name)) is some(unknown) {
-    fail BadLimits { message: "the column \"{unknown}\" isn't one of {known.join(", ")}" }
-  }
-
-  required = known.filter(name => not optional_columns.has(name))
-  if required.first_where(name => not names.has(name)) is some(missing) {
-    fail BadLimits { message: "the column \"{missing}\" is missing" }
-  }
 }
 
 fn Row.to_band(self) -> Band {
@@ -245,4 +186,25 @@ fn read_gases(names: [Str]) -> List<Gas> {
   }
 
   gases
+}
+
+fn others_of(rows: [FiledRow], key: Str) -> List<OtherMaterial> {
+  claim are_others_of(rows, key, result)
+  claim result.sum(other => other.row_count) + rows.count(filed => filed.key == key) == rows.size
+
+  var others = Map<Text, OtherMaterial>()
+  for at, filed in rows {
+    invariant not others.has(key)
+    invariant every earlier in rows[..at] { earlier.key == key or others.has(earlier.key) }
+    invariant every other_key, other in others { is_entry_for(rows[..at], other_key, other) }
+    invariant others.values().sum(other => other.row_count)
+        + rows[..at].count(earlier => earlier.key == key)
+      == at
+
+    if filed.key == key { continue }
+    name = unicode.trim(filed.row.material)
+    others.get_or_insert(filed.key, OtherMaterial { name, row_count: 0 }).row_count += 1
+  }
+
+  others.values()
 }

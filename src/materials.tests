@@ -18,15 +18,16 @@ test "a material has its own rows, in any case, and a blank cell is no limit" {
     gases: some([:air, :oxygen]),
   }
 
-  expect read(text, "ALUMINA").bands == [burnout, Band { name: "sintering", from: 600, to: 1650 }]
+  expect read(text, "ALUMINA").material.bands
+    == [burnout, Band { name: "sintering", from: 600, to: 1650 }]
 }
 
 test "a cell of gases that has only a line break is blank" {
-  expect read("{header}\nclay,a,0,9,,,,\"\n\"", "clay").bands[0].gases is none
+  expect read("{header}\nclay,a,0,9,,,,\"\n\"", "clay").material.bands[0].gases is none
 }
 
 test "a spreadsheet's byte-order mark and line endings are accepted" {
-  expect read("\u{feff}{header}\r\nclay,\"low, slow\",0,9,,,,\r\n", "clay").bands[0].name
+  expect read("\u{feff}{header}\r\nclay,\"low, slow\",0,9,,,,\r\n", "clay").material.bands[0].name
     == "low, slow"
 }
 
@@ -64,7 +65,7 @@ test "a column can't be missing, unknown or given twice" {
 
 const soak_header = "{header}{soak_columns}"
 
-fn soak_in(text: Str) -> SoakNeed? { read(text, "clay").bands[0].soak }
+fn soak_in(text: Str) -> SoakNeed? { read(text, "clay").material.bands[0].soak }
 
 test "a soak can be as long as the band's time limit, and end at its top or anywhere above" {
   (minutes, before) = (each(1, 60), each(9, 70_000))
@@ -154,12 +155,12 @@ test "no row or limit is lost, wherever it stands" (drawn: List<Drawn>, first_co
   if expected.is_empty() {
     expect complaint(text) == "there are no limits for \"clay\""
   } else {
-    expect read(text, "clay").bands == expected
+    expect read(text, "clay").material.bands == expected
   }
 }
 
 test "the last row of a long file of limits counts" {
   rows = "clay,a,0,9,,,,\nglass,a,0,9,,,,\n".repeat(1000)
-  bands = read("{header}\n{rows}clay,last,0,9,0,,,", "clay").bands
+  bands = read("{header}\n{rows}clay,last,0,9,0,,,", "clay").material.bands
   expect bands.size == 1001 and bands[1000].max_heating == 0
 }

@@ -3,7 +3,7 @@ import printf
 import ./bands { Band, SoakNeed }
 import ./breaches { Breach, Fault, Span }
 import ./firings { Firing }
-import ./materials { Material, OtherMaterial }
+import ./materials { LimitsFile, Material, OtherMaterial }
 import ./programs { gas_names }
 import ./schedule { TimeOfDay }
 import ./soaks
@@ -12,26 +12,26 @@ import ./timeline { Elapsed, Stage, Timeline, clock }
 pub fn write<E>(
   firing: Firing,
   planned: Timeline,
-  material: Material,
+  limits: LimitsFile,
   found: [Breach],
   ready_by: TimeOfDay?,
   print: fn(Str) fails E,
 ) {
   proved require planned == timeline.plan(firing.steps)
-  proved require found == breaches.find(planned.stages, material.bands)
-  proved require found.is_empty() == breaches.keeps_limits(planned.stages, material.bands)
+  proved require found == breaches.find(planned.stages, limits.material.bands)
+  proved require found.is_empty() == breaches.keeps_limits(planned.stages, limits.material.bands)
 
   // There's a line for every stage, any start that's asked for, every soak that's needed, any
   // warning of a cut and every breach.
   claim if succeeds {
-    emit.calls.size == heading_lines + verdict_at(planned, material, ready_by) + 1 + found.size
+    emit.calls.size == heading_lines + verdict_at(planned, limits, ready_by) + 1 + found.size
   }
 
   // The rows are in order, no minimum time is given as exact, a hot end is pointed out, the start
   // and each soak are shown as they were worked out, limits that may have been cut short are
   // pointed out, and the verdict is right and comes straight after any other materials.
   claim before emit(line, _) {
-    belongs_at(line, emit.calls.size - heading_lines, planned, material, ready_by)
+    belongs_at(line, emit.calls.size - heading_lines, planned, limits, ready_by)
   }
 
   steps = firing.steps.size.with_noun("step", "steps")
@@ -53,21 +53,23 @@ pub fn write<E>(
 
   if ready_by is some(time) { emit(start_line(planned.finish, time), print) }
   emit("", print)
-  soaked = material.bands.filter(band => band.soak is not none)
-  prove soaked == soaked_bands(material)
+  soaked = limits.material.bands.filter(band => band.soak is not none)
+  prove soaked == soaked_bands(limits)
   for at, band in soaked {
     invariant emit.calls.size == heading_lines + soaks_at(planned, ready_by) + at
 
     emit(soak_line(planned, band), print)
   }
 
-  if material.may_be_cut_short {
+  if limits.may_be_cut_short {
     emit("The limits don't end in a line break, so they may have been cut short.", print)
   }
 
-  if not material.others.is_empty() { emit(others_line(material.others), print) }
-  emit(verdict_line(found, material), print)
-  for breach in found { emit(breach_line(breach, planned, material.bands), print) }
+  if not limits.others.is_empty() { emit(others_line(limits.others), print) }
+  emit(verdict_line(found, limits.material), print)
+  for breach in found {
+    emit(breach_line(breach, planned, limits.material.bands), print)
+  }
 }
 
 const heading_lines = 4
@@ -85,18 +87,18 @@ spec fn soaks_at(planned: Timeline, ready_by: TimeOfDay?) -> Int {
   start_at(planned) + if ready_by is none { 1 } else { 2 }
 }
 
-spec fn soaked_bands(material: Material) -> [Band] {
-  material.bands.filter(band => band.soak is not none)
+spec fn soaked_bands(limits: LimitsFile) -> [Band] {
+  limits.material.bands.filter(band => band.soak is not none)
 }
 
-spec fn warning_at(planned: Timeline, material: Material, ready_by: TimeOfDay?) -> Int {
-  soaks_at(planned, ready_by) + soaked_bands(material).size
+spec fn warning_at(planned: Timeline, limits: LimitsFile, ready_by: TimeOfDay?) -> Int {
+  soaks_at(planned, ready_by) + soaked_bands(limits).size
 }
 
-spec fn verdict_at(planned: Timeline, material: Material, ready_by: TimeOfDay?) -> Int {
-  warning_lines = if material.may_be_cut_short { 1 } else { 0 }
-  others_lines = if material.others.is_empty() { 0 } else { 1 }
-  warning_at(planned, material, ready_by) + warning_lines + others_lines
+spec fn verdict_at(planned: Timeline, limits: LimitsFile, ready_by: TimeOfDay?) -> Int {
+  warning_lines = if limits.may_be_cut_short { 1 } else { 0 }
+  others_lines = if limits.others.is_empty() { 0 } else { 1 }
+  warning_at(planned, limits, ready_by) + warning_lines + others_lines
 }
 
 // Whether the line tells the truth for its position.
@@ -104,23 +106,24 @@ spec fn belongs_at(
   line: Str,
   at: Int,
   planned: Timeline,
-  material: Material,
+  limits: LimitsFile,
   ready_by: TimeOfDay?,
 ) -> Bool {
   if 0 <= at < planned.stages.size { return is_row_of(line, at, planned.stages[at]) }
-  if at == verdict_at(planned, material, ready_by) {
-    return line.starts_with("No breaches") == breaches.keeps_limits(planned.stages, material.bands)
+  if at == verdict_at(planned, limits, ready_by) {
+    return line.starts_with("No breaches")
+      == breaches.keeps_limits(planned.stages, limits.material.bands)
   }
 
-  if at == verdict_at(planned, material, ready_by) - 1 and not material.others.is_empty() {
-    return every other in material.others { line.contains(other_words(other)) }
+  if at == verdict_at(planned, limits, ready_by) - 1 and not limits.others.is_empty() {
+    return every other in limits.others { line.contains(other_words(other)) }
   }
 
-  if at == warning_at(planned, material, ready_by) and material.may_be_cut_short {
+  if at == warning_at(planned, limits, ready_by) and limits.may_be_cut_short {
     return line == "The limits don't end in a line break, so they may have been cut short."
   }
 
-  if soaked_bands(material).get(at - soaks_at(planned, ready_by)) is some(band) {
+  if soaked_bands(limits).get(at - soaks_at(planned, ready_by)) is some(band) {
     return is_soak_of(line, planned, band)
   }
 

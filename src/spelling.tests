@@ -6,7 +6,7 @@ import ./materials { read }
 test "a character that can't be seen doesn't hide a row from its material" {
   name =
     each("\u{feff}clay", "clay\u{200b}", "cl\u{ad}ay", "\u{200e} clay", "clay\u{a0}", "clay\x01")
-  expect read("{header}\nclay,a,0,9,,,,\n{name},b,0,9,1,,,", "clay").bands.size == 2
+  expect read("{header}\nclay,a,0,9,,,,\n{name},b,0,9,1,,,", "clay").material.bands.size == 2
 }
 
 test "the kind of space between a name's words doesn't hide a row from its material" {
@@ -14,7 +14,7 @@ test "the kind of space between a name's words doesn't hide a row from its mater
   expect read(
     "{header}\nred clay,a,0,9,,,,\n{name},b,0,9,1,,,\nredclay,c,0,9,,,,",
     "red clay",
-  ).bands.map(band => band.name) == ["a", "b"]
+  ).material.bands.map(band => band.name) == ["a", "b"]
 }
 
 // An editor curls quotes and lengthens dashes as they're typed, and a data sheet has subscripts.
@@ -25,7 +25,7 @@ test "the way that a name is typeset doesn't hide a row from its material" {
     ("potter's clay", "potter\u{2019}s clay"),
     ("Al2O3", "Al\u{2082}O\u{2083}"),
   )
-  expect read("{header}\n{plain},a,0,9,,,,\n{typeset},b,0,9,1,,,", plain).bands.size == 2
+  expect read("{header}\n{plain},a,0,9,,,,\n{typeset},b,0,9,1,,,", plain).material.bands.size == 2
 }
 
 fn chars_with(property: Str) -> List<Char> {
@@ -40,7 +40,7 @@ fn chars_with(property: Str) -> List<Char> {
 
 fn is_one_material(first: Str, second: Str) -> Bool {
   rows = [first, second].map(name => "\"{name.replace("\"", "\"\"")}\",a,0,9,,,,")
-  read("{header}\n{rows.join("\n")}", first).bands.size == 2
+  read("{header}\n{rows.join("\n")}", first).material.bands.size == 2
 }
 
 test "no dash, space or unseen character in Unicode splits a material in two" {
