@@ -1,5 +1,6 @@
 // Checks a planned firing against a material's bands.
 import ./bands { Band, Limit }
+import ./overlaps { degrees_in, degrees_overlap, reaches }
 import ./programs { Celsius, Gas }
 import ./soaks
 import ./steps { max_steps }
@@ -30,12 +31,7 @@ spec fn rushes_through(stage: Stage, band: Band, degree: Int) -> Bool {
       or (cools and band.max_cooling is some(fastest_down) and rate > fastest_down))
 }
 
-// These count in half degrees, so that an odd number stands for all that's between two whole ones.
-spec fn reaches(stage: Stage, halves: Int) -> Bool {
-  2 * stage.from <= halves <= 2 * stage.step.temperature
-    or 2 * stage.step.temperature <= halves <= 2 * stage.from
-}
-
+// `halves` is a temperature in half degrees, as it is for `reaches`.
 spec fn is_covered(bands: [Band], halves: Int) -> Bool {
   any band in bands { 2 * band.from <= halves <= 2 * band.to }
 }
@@ -72,11 +68,6 @@ spec fn breaks_gases(stage: Stage, band: Band, bands: [Band]) -> Bool {
   band.gases is some(allowed)
     and not allowed.has(stage.step.gas)
     and (enters(stage, band) or (touches and not ends_in_allowed_gas(stage, bands)))
-}
-
-// How many of the band's degrees the stage goes through, counted one by one.
-pub spec fn degrees_in(stage: Stage, band: Band) -> Int {
-  range_list(band.from, band.to).count(degree => reaches(stage, 2 * degree + 1))
 }
 
 // The seconds that count toward the band's time limit. A ramp's are rounded up.
@@ -460,15 +451,6 @@ pub fn seconds_in(stage: Stage, band: Band) -> StageSeconds {
   if not is_in(stage, band) { return 0 }
   :ramp(rate) = stage.step.action else return stage.seconds()
   ramp_seconds(min(stage.highest(), band.to) - max(stage.lowest(), band.from), rate)
-}
-
-pub proof fn degrees_overlap(stage: Stage, from: Int, to: Int) {
-  require from <= to
-  claim range_list(from, to).count(degree => reaches(stage, 2 * degree + 1))
-    == max(min(stage.highest(), to) - max(stage.lowest(), from), 0)
-  decreases to - from
-
-  if from < to { degrees_overlap(stage, from, to - 1) }
 }
 
 // Returns the stage during which the band's time runs out, if it does.

@@ -2,7 +2,7 @@
 part soaks_rules
 
 import ./bands { Band, SoakNeed }
-import ./breaches
+import ./overlaps { degrees_in, degrees_overlap }
 import ./steps { max_steps }
 import ./timeline { Stage, StageSeconds }
 
@@ -111,11 +111,9 @@ fn sure_seconds(stage: Stage, band: Band) -> StageSeconds {
 
   // No stage is credited with longer than it runs, or a ramp with longer than it's in the band.
   claim result <= stage.seconds()
-  claim if stage.step.action is :ramp(speed) {
-    result * speed <= breaches.degrees_in(stage, band) * 3600
-  }
+  claim if stage.step.action is :ramp(speed) { result * speed <= degrees_in(stage, band) * 3600 }
 
-  proof breaches.degrees_overlap(stage, band.from, band.to)
+  proof degrees_overlap(stage, band.from, band.to)
   if not band.allows(stage.step.gas) { return 0 }
   :ramp(rate) = stage.step.action else return if ends_in(stage, band) { stage.seconds() } else { 0 }
   degrees = min(stage.highest(), band.to) - max(stage.lowest(), band.from)

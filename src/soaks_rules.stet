@@ -21,7 +21,7 @@ spec fn soak_time(stage: Stage, band: Band) -> Int {
 
   if not has_allowed_gas(stage, band) { return 0 }
   match stage.step.action {
-    :ramp(rate) => breaches.degrees_in(stage, band) * 3600 / rate
+    :ramp(rate) => degrees_in(stage, band) * 3600 / rate
     :hold(minutes) => if ends_soaking(stage, band) { minutes * 60 } else { 0 }
     :switch_gas | :wait(_) => 0
   }
