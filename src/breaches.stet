@@ -1,4 +1,6 @@
 // Checks a planned firing against a material's bands.
+part breaches_lemmas, breaches_rules
+
 import ./bands { Band, Limit }
 import ./overlaps { degrees_in, degrees_overlap, reaches }
 import ./programs { Celsius, Gas }
@@ -20,125 +22,6 @@ pub type Breach =
   | in_band(stage: Size, band: Size, Fault)
   | uncovered(stage: Size, Span)
   | no_soak(band: Size)
-
-// Whether the stage goes between `degree` and the one above it, in the band, faster than it allows.
-spec fn rushes_through(stage: Stage, band: Band, degree: Int) -> Bool {
-  :ramp(rate) = stage.step.action else return false
-  heats = stage.from <= degree < stage.step.temperature
-  cools = stage.step.temperature <= degree < stage.from
-  band.from <= degree < band.to
-    and ((heats and band.max_heating is some(fastest_up) and rate > fastest_up)
-      or (cools and band.max_cooling is some(fastest_down) and rate > fastest_down))
-}
-
-// `halves` is a temperature in half degrees, as it is for `reaches`.
-spec fn is_covered(bands: [Band], halves: Int) -> Bool {
-  any band in bands { 2 * band.from <= halves <= 2 * band.to }
-}
-
-// Whether this temperature has limits, and all of them allow the gas.
-spec fn is_allowed_at(bands: [Band], halves: Int, gas: Gas) -> Bool {
-  is_covered(bands, halves) and every band in bands {
-    if 2 * band.from <= halves <= 2 * band.to and band.gases is some(allowed) { allowed.has(gas) }
-  }
-}
-
-// Whether the stage's gas is allowed just below the temperature that it ends at, or just above.
-spec fn ends_in_allowed_gas(stage: Stage, bands: [Band]) -> Bool {
-  is_allowed_at(bands, 2 * stage.step.temperature - 1, stage.step.gas)
-    or is_allowed_at(bands, 2 * stage.step.temperature + 1, stage.step.gas)
-}
-
-spec fn stays_in(stage: Stage, band: Band) -> Bool {
-  stage.step.action is :hold(_) | :wait(_) and any halves: Int {
-    reaches(stage, halves) and 2 * band.from <= halves <= 2 * band.to
-  }
-}
-
-spec fn enters(stage: Stage, band: Band) -> Bool {
-  stays_in(stage, band) or any halves: Int {
-    reaches(stage, halves) and 2 * band.from < halves < 2 * band.to
-  }
-}
-
-// Whether the band forbids the gas that the stage has in it. A stage that doesn't move, and only
-// touches the band's edge, is let off if the gas is allowed on the other side.
-spec fn breaks_gases(stage: Stage, band: Band, bands: [Band]) -> Bool {
-  touches = stage.from == stage.step.temperature and band.from <= stage.from <= band.to
-  band.gases is some(allowed)
-    and not allowed.has(stage.step.gas)
-    and (enters(stage, band) or (touches and not ends_in_allowed_gas(stage, bands)))
-}
-
-// The seconds that count toward the band's time limit. A ramp's are rounded up.
-spec fn time_in(stage: Stage, band: Band) -> Int {
-  claim result >= 0
-
-  match stage.step.action {
-    :ramp(rate) => (degrees_in(stage, band) * 3600 + rate - 1) / rate
-    :hold(minutes) => if stays_in(stage, band) { minutes * 60 } else { 0 }
-    :switch_gas | :wait(_) => 0
-  }
-}
-
-spec fn overruns(stages: [Stage], band: Band) -> Bool {
-  band.max_minutes is some(limit) and stages.sum(stage => time_in(stage, band)) > limit * 60
-}
-
-// Whether the firing is over with the load above 20 °C, and in the band or on its edge.
-spec fn is_left_hot_in(stages: [Stage], band: Band) -> Bool {
-  stages.last() is some(stage)
-    and stage.step.temperature > 20
-    and band.from <= stage.step.temperature <= band.to
-}
-
-// Whether the stage at this position breaks one of the band's limits in this way.
-spec fn has_fault(stages: [Stage], at: Int, band: Band, bands: [Band], fault: Fault) -> Bool {
-  stage = stages.get(at) else return false
-  match fault {
-    :too_fast => any degree: Int { rushes_through(stage, band, degree) }
-    :wrong_gas => breaks_gases(stage, band, bands)
-    :too_long => overruns(stages[..at + 1], band) and not overruns(stages[..at], band)
-    :open_wait =>
-      stage.step.action is :wait(_) and stays_in(stage, band) and band.max_minutes is not none
-    :ends_hot =>
-      at == stages.size - 1 and is_left_hot_in(stages, band) and band.max_minutes is not none
-  }
-}
-
-spec fn stays_covered(stage: Stage, bands: [Band]) -> Bool {
-  every halves: Int {
-    if reaches(stage, halves) { is_covered(bands, halves) }
-  }
-}
-
-// Whether the stage is slow enough for the band, in a gas that it allows, and of a fixed length if
-// the band's time is limited.
-spec fn suits(stage: Stage, band: Band, bands: [Band]) -> Bool {
-  (every degree: Int { not rushes_through(stage, band, degree) })
-    and not breaks_gases(stage, band, bands)
-    and (if stage.step.action is :wait(_) and stays_in(stage, band) { band.max_minutes is none })
-}
-
-// What it means for a firing to be within limits.
-pub spec fn keeps_limits(stages: [Stage], bands: [Band]) -> Bool {
-  (every stage in stages {
-    stays_covered(stage, bands) and every band in bands { suits(stage, band, bands) }
-  })
-    and every band in bands {
-      not overruns(stages, band) and (if is_left_hot_in(stages, band) { band.max_minutes is none })
-    }
-    and every band in bands { soaks.is_given(stages, band) }
-}
-
-proof fn gas_is_allowed(stage: Stage, bands: [Band]) {
-  claim if stays_covered(stage, bands) and every band in bands { suits(stage, band, bands) } {
-    ends_in_allowed_gas(stage, bands)
-  }
-
-  // A stage that moves has just come through one of the two sides.
-  prove reaches(stage, 2 * stage.step.temperature + (stage.from - stage.step.temperature).sign())
-}
 
 // Returns every breach, in the order of the stages, then those for ending hot, and then for soaks.
 pub fn find(stages: [Stage], bands: [Band]) -> List<Breach> {
@@ -212,121 +95,6 @@ pub fn find(stages: [Stage], bands: [Band]) -> List<Breach> {
   found + end_breaches(stages, bands) + soak_breaches(stages, bands)
 }
 
-// Whatever soaks are asked for, the same stages are reported for the same faults in the same bands.
-pub proof fn soaks_change_no_fault(stages: [Stage], plain: [Band], soaked: [Band]) {
-  require stages.size <= max_steps and plain.size == soaked.size
-  require every index, band in soaked { plain[index] == Band { ..band, soak: none } }
-  claim every at in 0..stages.size {
-    every index in 0..plain.size {
-      every fault: Fault {
-        find(stages, soaked).has(:in_band(at, index, fault))
-          == find(stages, plain).has(:in_band(at, index, fault))
-      }
-    }
-  }
-
-  // Nor does asking for one let a firing pass that wouldn't have.
-  claim if find(stages, soaked).is_empty() { find(stages, plain).is_empty() }
-
-  prove every halves: Int { is_covered(plain, halves) == is_covered(soaked, halves) }
-  prove every halves: Int {
-    every gas: Gas {
-      is_allowed_at(plain, halves, gas) == is_allowed_at(soaked, halves, gas)
-    }
-  }
-}
-
-fn soak_breaches(stages: [Stage], bands: [Band]) -> List<Breach> {
-  require stages.size <= max_steps
-  claim every breach in result { breach is :no_soak(_) }
-  claim every index, band in bands {
-    result.has(:no_soak(index)) == not soaks.is_given(stages, band)
-  }
-
-  claim result.is_empty() == every band in bands { soaks.is_given(stages, band) }
-  claim if result.is_empty() {
-    every band in bands { not soaks.is_underfired(stages, band) }
-  }
-
-  var found = List<Breach>()
-  for index, band in bands {
-    invariant every other, each in bands {
-      found.has(:no_soak(other)) == (other < index and not soaks.is_given(stages, each))
-    }
-
-    if not soaks.is_met(stages, band) { found.push(:no_soak(index)) }
-  }
-
-  found
-}
-
-// Nothing fixes how long a hot load stays where it's left, so it may pass any time limit there.
-fn end_breaches(stages: [Stage], bands: [Band]) -> List<Breach> {
-  claim every at in 0..stages.size {
-    every index, band in bands {
-      every fault: Fault {
-        result.has(:in_band(at, index, fault))
-          == (fault is :ends_hot and has_fault(stages, at, band, bands, :ends_hot))
-      }
-    }
-  }
-
-  claim every index: Size { not result.has(:no_soak(index)) }
-  claim result.is_empty() == every band in bands {
-    if is_left_hot_in(stages, band) { band.max_minutes is none }
-  }
-
-  temperature = timeline.hot_end(stages) else return []
-  var found = List<Breach>()
-  for index, band in bands {
-    invariant every at: Size {
-      every other, each in bands {
-        every fault: Fault {
-          found.has(:in_band(at, other, fault))
-            == (other < index
-              and fault is :ends_hot
-              and has_fault(stages, at, each, bands, :ends_hot))
-        }
-      }
-    }
-
-    if band.from <= temperature <= band.to and band.max_minutes is not none {
-      found.push(:in_band(stages.size - 1, index, :ends_hot))
-    }
-  }
-
-  found
-}
-
-// Whether `stage_breaches` flags this fault. `late` is the stage during which the band's time runs
-// out.
-spec fn is_flagged(
-  at: Int,
-  stage: Stage,
-  band: Band,
-  bands: [Band],
-  late: Size?,
-  fault: Fault,
-) -> Bool {
-  opaque
-
-  match fault {
-    :too_fast => is_too_fast(stage, band)
-    :wrong_gas => breaks_gases(stage, band, bands)
-    :too_long => late is some(position) and position == at
-    :open_wait => is_open_wait(stage, band)
-    :ends_hot => false
-  }
-}
-
-spec fn is_clear(at: Int, stage: Stage, bands: [Band], overstays: [Size?]) -> Bool {
-  stays_covered(stage, bands)
-    and (every band in bands { suits(stage, band, bands) })
-    and every late in overstays {
-      if late is some(position) { position != at }
-    }
-}
-
 // `in_order` has the bands from the lowest up. `overstays` has, for each of `bands`, the stage
 // during which its time runs out.
 fn stage_breaches(
@@ -374,6 +142,68 @@ fn stage_breaches(
   }
 
   found + uncovered_spans(stage, in_order).map(span => Breach.uncovered(at, span))
+}
+
+// Nothing fixes how long a hot load stays where it's left, so it may pass any time limit there.
+fn end_breaches(stages: [Stage], bands: [Band]) -> List<Breach> {
+  claim every at in 0..stages.size {
+    every index, band in bands {
+      every fault: Fault {
+        result.has(:in_band(at, index, fault))
+          == (fault is :ends_hot and has_fault(stages, at, band, bands, :ends_hot))
+      }
+    }
+  }
+
+  claim every index: Size { not result.has(:no_soak(index)) }
+  claim result.is_empty() == every band in bands {
+    if is_left_hot_in(stages, band) { band.max_minutes is none }
+  }
+
+  temperature = timeline.hot_end(stages) else return []
+  var found = List<Breach>()
+  for index, band in bands {
+    invariant every at: Size {
+      every other, each in bands {
+        every fault: Fault {
+          found.has(:in_band(at, other, fault))
+            == (other < index
+              and fault is :ends_hot
+              and has_fault(stages, at, each, bands, :ends_hot))
+        }
+      }
+    }
+
+    if band.from <= temperature <= band.to and band.max_minutes is not none {
+      found.push(:in_band(stages.size - 1, index, :ends_hot))
+    }
+  }
+
+  found
+}
+
+fn soak_breaches(stages: [Stage], bands: [Band]) -> List<Breach> {
+  require stages.size <= max_steps
+  claim every breach in result { breach is :no_soak(_) }
+  claim every index, band in bands {
+    result.has(:no_soak(index)) == not soaks.is_given(stages, band)
+  }
+
+  claim result.is_empty() == every band in bands { soaks.is_given(stages, band) }
+  claim if result.is_empty() {
+    every band in bands { not soaks.is_underfired(stages, band) }
+  }
+
+  var found = List<Breach>()
+  for index, band in bands {
+    invariant every other, each in bands {
+      found.has(:no_soak(other)) == (other < index and not soaks.is_given(stages, each))
+    }
+
+    if not soaks.is_met(stages, band) { found.push(:no_soak(index)) }
+  }
+
+  found
 }
 
 // Only a stage that stays on a band's edge is in the band there (see NOTES.md).
@@ -472,12 +302,6 @@ fn overstay(stages: [Stage], band: Band) -> Size? {
   }
 
   none
-}
-
-spec fn are_in_order(bands: [Band]) -> Bool {
-  every later in 0..bands.size {
-    every earlier in 0..later { bands[earlier].from <= bands[later].from }
-  }
 }
 
 // Returns the stage's temperatures that are in no band, from the lowest up. This runs for each of
