@@ -11,7 +11,7 @@ import ./timeline { Stage, StageSeconds, ramp_seconds }
 pub type Fault =
   | too_fast
   | wrong_gas
-  | too_long   // This is the stage that takes the firing's time in the band past its limit.
+  | overrun    // This is the stage that takes the firing's time in the band past its limit.
   | open_wait  // The band has a time limit, which a wait may run past.
   | ends_hot   // The band has a time limit, and this last stage leaves the load hot in it.
 
@@ -61,7 +61,7 @@ pub fn find(stages: [Stage], bands: [Band]) -> List<Breach> {
     every band in bands { not soaks.is_underfired(stages, band) }
   }
 
-  overstays = bands.map(band => overstay(stages, band))
+  overrun_stages = bands.map(band => overrun_stage(stages, band))
   in_order = bands.sorted_by(band => band.from)
   var found = List<Breach>()
   for at, stage in stages {
@@ -70,16 +70,16 @@ pub fn find(stages: [Stage], bands: [Band]) -> List<Breach> {
         every fault: Fault {
           found.has(:in_band(position, index, fault))
             == (position < at
-              and is_flagged(position, stages[position], band, bands, overstays[index], fault))
+              and is_flagged(position, stages[position], band, bands, overrun_stages[index], fault))
         }
       }
     }
 
     invariant every index: Size { not found.has(:no_soak(index)) }
     invariant found.is_empty()
-      == every position in 0..at { is_clear(position, stages[position], bands, overstays) }
+      == every position in 0..at { is_clear(position, stages[position], bands, overrun_stages) }
 
-    found.append(stage_breaches(at, stage, bands, in_order, overstays))
+    found.append(stage_breaches(at, stage, bands, in_order, overrun_stages))
   }
 
   prove every stage in stages {
@@ -89,34 +89,34 @@ pub fn find(stages: [Stage], bands: [Band]) -> List<Breach> {
   }
 
   prove every index, band in bands {
-    if found.is_empty() { overstays[index] is none and not overruns(stages, band) }
+    if found.is_empty() { overrun_stages[index] is none and not overruns(stages, band) }
   }
 
   found + end_breaches(stages, bands) + soak_breaches(stages, bands)
 }
 
-// `in_order` has the bands from the lowest up. `overstays` has, for each of `bands`, the stage
-// during which its time runs out.
+// `in_order` has the bands from the lowest up. `overrun_stages` has the `overrun_stage` of each of
+// `bands`.
 fn stage_breaches(
   at: Size,
   stage: Stage,
   bands: [Band],
   in_order: [Band],
-  overstays: [Size?],
+  overrun_stages: [Size?],
 ) -> List<Breach> {
-  require overstays.size == bands.size
+  require overrun_stages.size == bands.size
   proved require is_permutation(in_order, bands) and are_in_order(in_order)
   claim every position: Size {
     every index, band in bands {
       every fault: Fault {
         result.has(:in_band(position, index, fault))
-          == (position == at and is_flagged(at, stage, band, bands, overstays[index], fault))
+          == (position == at and is_flagged(at, stage, band, bands, overrun_stages[index], fault))
       }
     }
   }
 
   claim every index: Size { not result.has(:no_soak(index)) }
-  claim result.is_empty() == is_clear(at, stage, bands, overstays)
+  claim result.is_empty() == is_clear(at, stage, bands, overrun_stages)
 
   counts_edges = stands_in_forbidden_gas(stage, bands)
   var found = List<Breach>()
@@ -127,17 +127,18 @@ fn stage_breaches(
           found.has(:in_band(position, other, fault))
             == (position == at
               and other < index
-              and is_flagged(at, stage, each, bands, overstays[other], fault))
+              and is_flagged(at, stage, each, bands, overrun_stages[other], fault))
         }
       }
     }
 
-    invariant found.is_empty()
-      == every other in 0..index { suits(stage, bands[other], bands) and overstays[other] != at }
+    invariant found.is_empty() == every other in 0..index {
+      suits(stage, bands[other], bands) and overrun_stages[other] != at
+    }
 
     if is_too_fast(stage, band) { found.push(:in_band(at, index, :too_fast)) }
     if has_wrong_gas(stage, band, counts_edges) { found.push(:in_band(at, index, :wrong_gas)) }
-    if overstays[index] == at { found.push(:in_band(at, index, :too_long)) }
+    if overrun_stages[index] == at { found.push(:in_band(at, index, :overrun)) }
     if is_open_wait(stage, band) { found.push(:in_band(at, index, :open_wait)) }
   }
 
@@ -283,8 +284,8 @@ pub fn seconds_in(stage: Stage, band: Band) -> StageSeconds {
   ramp_seconds(min(stage.highest(), band.to) - max(stage.lowest(), band.from), rate)
 }
 
-// Returns the stage during which the band's time runs out, if it does.
-fn overstay(stages: [Stage], band: Band) -> Size? {
+// Returns the position of the stage that takes the firing past the band's time limit, if one does.
+fn overrun_stage(stages: [Stage], band: Band) -> Size? {
   claim if result is some(at) { at < stages.size }
   claim every count in 0..=stages.size {
     overruns(stages[..count], band) == (result is some(at) and at < count)

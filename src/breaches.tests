@@ -56,9 +56,9 @@ const peak = Band { name: "peak", from: 1000, to: 1100, max_minutes: 180 }
 
 test "time in a band adds up over ramps, holds and repeats, and is reported once" {
   expect check([heat(1100, 100), hold(60), heat(20)], peak) == []
-  expect check([heat(1100, 100), hold(61), heat(20)], peak) == [:in_band(2, 0, :too_long)]
+  expect check([heat(1100, 100), hold(61), heat(20)], peak) == [:in_band(2, 0, :overrun)]
   expect check([heat(1100, 100), hold(50), :repeat(2, 5)], peak)
-    == [:in_band(3, 0, :too_long), :in_band(6, 0, :ends_hot)]
+    == [:in_band(3, 0, :overrun), :in_band(6, 0, :ends_hot)]
   expect check([heat(1100, 100)], Band { ..peak, max_minutes: Int.max_value() })
     == [:in_band(0, 0, :ends_hot)]
 }
@@ -66,9 +66,9 @@ test "time in a band adds up over ramps, holds and repeats, and is reported once
 test "each ramp's time in a band is rounded up, and a second too many is a breach" {
   narrow = Band { name: "narrow", from: 100, to: 102, max_minutes: 1 }
   expect check([heat(200, 120)], narrow) == []
-  expect check([heat(200, 119)], narrow) == [:in_band(0, 0, :too_long)]  // 60.5 s
+  expect check([heat(200, 119)], narrow) == [:in_band(0, 0, :overrun)]  // 60.5 s
   expect check([heat(200, 241), heat(20)], narrow) == []  // 29.9 s, twice
-  expect check([heat(200, 239), heat(20, 248)], narrow) == [:in_band(1, 0, :too_long)]  // 31 + 30 s
+  expect check([heat(200, 239), heat(20, 248)], narrow) == [:in_band(1, 0, :overrun)]  // 31 + 30 s
 }
 
 test "a wait is a breach only in a band with a time limit" {

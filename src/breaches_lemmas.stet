@@ -35,14 +35,13 @@ proof fn gas_is_allowed(stage: Stage, bands: [Band]) {
   prove reaches(stage, 2 * stage.step.temperature + (stage.from - stage.step.temperature).sign())
 }
 
-// Whether `stage_breaches` flags this fault. `late` is the stage during which the band's time runs
-// out.
+// Whether `stage_breaches` flags this fault. `overrun_at` is the band's `overrun_stage`.
 spec fn is_flagged(
   at: Int,
   stage: Stage,
   band: Band,
   bands: [Band],
-  late: Size?,
+  overrun_at: Size?,
   fault: Fault,
 ) -> Bool {
   opaque
@@ -50,17 +49,17 @@ spec fn is_flagged(
   match fault {
     :too_fast => is_too_fast(stage, band)
     :wrong_gas => breaks_gases(stage, band, bands)
-    :too_long => late is some(position) and position == at
+    :overrun => overrun_at is some(position) and position == at
     :open_wait => is_open_wait(stage, band)
     :ends_hot => false
   }
 }
 
-spec fn is_clear(at: Int, stage: Stage, bands: [Band], overstays: [Size?]) -> Bool {
+spec fn is_clear(at: Int, stage: Stage, bands: [Band], overrun_stages: [Size?]) -> Bool {
   stays_covered(stage, bands)
     and (every band in bands { suits(stage, band, bands) })
-    and every late in overstays {
-      if late is some(position) { position != at }
+    and every overrun_at in overrun_stages {
+      if overrun_at is some(position) { position != at }
     }
 }
 

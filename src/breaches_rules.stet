@@ -62,6 +62,7 @@ spec fn time_in(stage: Stage, band: Band) -> Int {
   }
 }
 
+// Whether these stages, all told, spend longer in the band than it allows.
 spec fn overruns(stages: [Stage], band: Band) -> Bool {
   band.max_minutes is some(limit) and stages.sum(stage => time_in(stage, band)) > limit * 60
 }
@@ -79,7 +80,7 @@ spec fn has_fault(stages: [Stage], at: Int, band: Band, bands: [Band], fault: Fa
   match fault {
     :too_fast => any degree: Int { rushes_through(stage, band, degree) }
     :wrong_gas => breaks_gases(stage, band, bands)
-    :too_long => overruns(stages[..at + 1], band) and not overruns(stages[..at], band)
+    :overrun => overruns(stages[..at + 1], band) and not overruns(stages[..at], band)
     :open_wait =>
       stage.step.action is :wait(_) and stays_in(stage, band) and band.max_minutes is not none
     :ends_hot =>

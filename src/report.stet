@@ -332,7 +332,7 @@ fn fault_words(fault: Fault, stage: Stage, band: Band, planned: Timeline) -> Tex
       allowed = band.gases else panic("it broke a limit")
       "uses {stage.step.gas.name} {in_band}, which allows only {gas_names(allowed)}"
     }
-    :too_long => {
+    :overrun => {
       limit = band.max_minutes else panic("it broke a limit")
       total = clock(planned.stages.sum(each => Int(breaches.seconds_in(each, band))))
       "passes the limit of {limit} min {in_band}, where the firing spends at least {total}"

@@ -106,7 +106,7 @@ pub fn model_breaches(moves: Moves, rules: [Rule]) -> Set<Text> {
 
         if rule.gas is some(only) and only != atmosphere { noted.add("{at} {index} wrong_gas") }
         if rule.minutes is some(most) {
-          if before <= most * 60 < spent[index] { noted.add("{at} {index} too_long") }
+          if before <= most * 60 < spent[index] { noted.add("{at} {index} overrun") }
           if move is :pause { noted.add("{at} {index} open_wait") }
         }
       }
@@ -141,7 +141,7 @@ pub fn notes_of(line: Str) -> List<Text> {
   fault = match words[6] {
     "heats" | "cools" => "too_fast"
     "uses" => "wrong_gas"
-    "passes" => "too_long"
+    "passes" => "overrun"
     "waits" => "open_wait"
     "ends" => "ends_hot"
     else => panic("no breach is worded like that")
