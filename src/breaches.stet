@@ -8,12 +8,12 @@ import ./soaks
 import ./steps { max_steps }
 import ./timeline { Stage, StageSeconds, ramp_seconds }
 
+// A way in which a stage breaks one of a band's limits while it runs.
 pub type Fault =
   | too_fast
   | wrong_gas
   | overrun    // This is the stage that takes the firing's time in the band past its limit.
   | open_wait  // The band has a time limit, which a wait may run past.
-  | ends_hot   // The band has a time limit, and this last stage leaves the load hot in it.
 
 pub data Span { from: Celsius, to: Celsius }
 
@@ -21,6 +21,7 @@ pub data Span { from: Celsius, to: Celsius }
 pub type Breach =
   | in_band(stage: Size, band: Size, Fault)
   | uncovered(stage: Size, Span)
+  | ends_hot(stage: Size, band: Size)  // The last stage leaves the load hot, with a time limit.
   | no_soak(band: Size)
 
 // Returns every breach, in the order of the stages, then those for ending hot, and then for soaks.
@@ -33,6 +34,13 @@ pub fn find(stages: [Stage], bands: [Band]) -> List<Breach> {
       every fault: Fault {
         result.has(:in_band(at, index, fault)) == has_fault(stages, at, band, bands, fault)
       }
+    }
+  }
+
+  // A band with a time limit is reported at the last stage exactly when the load is left hot in it.
+  claim every at in 0..stages.size {
+    every index, band in bands {
+      result.has(:ends_hot(at, index)) == ends_hot_at(stages, at, band)
     }
   }
 
@@ -75,7 +83,7 @@ pub fn find(stages: [Stage], bands: [Band]) -> List<Breach> {
       }
     }
 
-    invariant every index: Size { not found.has(:no_soak(index)) }
+    invariant every breach in found { breach is :in_band(_, _, _) | :uncovered(_, _) }
     invariant found.is_empty()
       == every position in 0..at { is_clear(position, stages[position], bands, overrun_stages) }
 
@@ -115,7 +123,7 @@ fn stage_breaches(
     }
   }
 
-  claim every index: Size { not result.has(:no_soak(index)) }
+  claim every breach in result { breach is :in_band(_, _, _) | :uncovered(_, _) }
   claim result.is_empty() == is_clear(at, stage, bands, overrun_stages)
 
   counts_edges = stands_in_forbidden_gas(stage, bands)
@@ -147,16 +155,13 @@ fn stage_breaches(
 
 // Nothing fixes how long a hot load stays where it's left, so it may pass any time limit there.
 fn end_breaches(stages: [Stage], bands: [Band]) -> List<Breach> {
+  claim every breach in result { breach is :ends_hot(_, _) }
   claim every at in 0..stages.size {
     every index, band in bands {
-      every fault: Fault {
-        result.has(:in_band(at, index, fault))
-          == (fault is :ends_hot and has_fault(stages, at, band, bands, :ends_hot))
-      }
+      result.has(:ends_hot(at, index)) == ends_hot_at(stages, at, band)
     }
   }
 
-  claim every index: Size { not result.has(:no_soak(index)) }
   claim result.is_empty() == every band in bands {
     if is_left_hot_in(stages, band) { band.max_minutes is none }
   }
@@ -166,17 +171,12 @@ fn end_breaches(stages: [Stage], bands: [Band]) -> List<Breach> {
   for index, band in bands {
     invariant every at: Size {
       every other, each in bands {
-        every fault: Fault {
-          found.has(:in_band(at, other, fault))
-            == (other < index
-              and fault is :ends_hot
-              and has_fault(stages, at, each, bands, :ends_hot))
-        }
+        found.has(:ends_hot(at, other)) == (other < index and ends_hot_at(stages, at, each))
       }
     }
 
     if band.from <= temperature <= band.to and band.max_minutes is not none {
-      found.push(:in_band(stages.size - 1, index, :ends_hot))
+      found.push(:ends_hot(stages.size - 1, index))
     }
   }
 

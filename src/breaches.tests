@@ -58,9 +58,9 @@ test "time in a band adds up over ramps, holds and repeats, and is reported once
   expect check([heat(1100, 100), hold(60), heat(20)], peak) == []
   expect check([heat(1100, 100), hold(61), heat(20)], peak) == [:in_band(2, 0, :overrun)]
   expect check([heat(1100, 100), hold(50), :repeat(2, 5)], peak)
-    == [:in_band(3, 0, :overrun), :in_band(6, 0, :ends_hot)]
+    == [:in_band(3, 0, :overrun), :ends_hot(6, 0)]
   expect check([heat(1100, 100)], Band { ..peak, max_minutes: Int.max_value() })
-    == [:in_band(0, 0, :ends_hot)]
+    == [:ends_hot(0, 0)]
 }
 
 test "each ramp's time in a band is rounded up, and a second too many is a breach" {
@@ -73,7 +73,7 @@ test "each ramp's time in a band is rounded up, and a second too many is a breac
 
 test "a wait is a breach only in a band with a time limit" {
   expect check([heat(999, 100), wait(), heat(1000), wait()], peak)
-    == [:in_band(3, 0, :open_wait), :in_band(3, 0, :ends_hot)]
+    == [:in_band(3, 0, :open_wait), :ends_hot(3, 0)]
 }
 
 test "temperatures between, above and below the bands are breaches" {
@@ -92,7 +92,7 @@ test "ending hot comes after every other breach of the last step" {
     :in_band(0, 1, :too_fast),
     :uncovered(0, Span { from: 20, to: 550 }),
     :uncovered(0, Span { from: 600, to: 1000 }),
-    :in_band(0, 0, :ends_hot),
+    :ends_hot(0, 0),
   ]
 }
 
@@ -109,7 +109,7 @@ test "missed soaks come after ending hot, in the order of the bands" {
   soak = SoakNeed { minutes: 60 }
   bands = [Band { ..peak, soak }, Band { ..anywhere, soak }, Band { ..quartz, soak }]
   expect find(timeline.plan(steps_of([heat(1000, 61)])).stages, bands)
-    == [:in_band(0, 2, :too_fast), :in_band(0, 0, :ends_hot), :no_soak(0), :no_soak(2)]
+    == [:in_band(0, 2, :too_fast), :ends_hot(0, 0), :no_soak(0), :no_soak(2)]
 }
 
 test "a band for every degree is checked within the time limit" {
@@ -128,6 +128,7 @@ test "the breaches are those of a walk through each degree" (moves: Moves, rules
         if span.from == span.to { noted.push("{at} uncovered {span.from * 2}") }
         for degree in span.from..span.to { noted.push("{at} uncovered {degree * 2 + 1}") }
       }
+      :ends_hot(at, index) => noted.push("{at} {index} ends_hot")
       :no_soak(index) => noted.push("{index} no_soak")
     }
   }

@@ -14,6 +14,13 @@ pub proof fn soaks_change_no_fault(stages: [Stage], plain: [Band], soaked: [Band
     }
   }
 
+  claim every at in 0..stages.size {
+    every index in 0..plain.size {
+      find(stages, soaked).has(:ends_hot(at, index))
+        == find(stages, plain).has(:ends_hot(at, index))
+    }
+  }
+
   // Nor does asking for one let a firing pass that wouldn't have.
   claim if find(stages, soaked).is_empty() { find(stages, plain).is_empty() }
 
@@ -51,7 +58,6 @@ spec fn is_flagged(
     :wrong_gas => breaks_gases(stage, band, bands)
     :overrun => overrun_at is some(position) and position == at
     :open_wait => is_open_wait(stage, band)
-    :ends_hot => false
   }
 }
 

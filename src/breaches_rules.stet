@@ -74,6 +74,11 @@ spec fn is_left_hot_in(stages: [Stage], band: Band) -> Bool {
     and band.from <= stage.step.temperature <= band.to
 }
 
+// Whether this is the last stage, and it leaves the load hot in a band that has a time limit.
+spec fn ends_hot_at(stages: [Stage], at: Int, band: Band) -> Bool {
+  at == stages.size - 1 and is_left_hot_in(stages, band) and band.max_minutes is not none
+}
+
 // Whether the stage at this position breaks one of the band's limits in this way.
 spec fn has_fault(stages: [Stage], at: Int, band: Band, bands: [Band], fault: Fault) -> Bool {
   stage = stages.get(at) else return false
@@ -83,8 +88,6 @@ spec fn has_fault(stages: [Stage], at: Int, band: Band, bands: [Band], fault: Fa
     :overrun => overruns(stages[..at + 1], band) and not overruns(stages[..at], band)
     :open_wait =>
       stage.step.action is :wait(_) and stays_in(stage, band) and band.max_minutes is not none
-    :ends_hot =>
-      at == stages.size - 1 and is_left_hot_in(stages, band) and band.max_minutes is not none
   }
 }
 

@@ -286,6 +286,12 @@ fn breach_line(breach: Breach, planned: Timeline, bands: [Band]) -> Text {
     }
     :uncovered(at, span) =>
       step_line(at, stage_at(planned, at), "no band covers {span_words(span)}")
+    :ends_hot(at, index) => {
+      band = band_at(bands, index)
+      limit = band.max_minutes else panic("it broke a limit")
+      words = "ends the firing in {band_words(band)}, so it may pass the limit of {limit} min"
+      step_line(at, stage_at(planned, at), words)
+    }
     :no_soak(index) => {
       band = band_at(bands, index)
       need = band.soak else panic("it needed a soak")
@@ -340,10 +346,6 @@ fn fault_words(fault: Fault, stage: Stage, band: Band, planned: Timeline) -> Tex
     :open_wait => {
       limit = band.max_minutes else panic("it broke a limit")
       "waits with no fixed length {in_band}, so it may pass the limit of {limit} min"
-    }
-    :ends_hot => {
-      limit = band.max_minutes else panic("it broke a limit")
-      "ends the firing {in_band}, so it may pass the limit of {limit} min"
     }
   }
 }
