@@ -87,7 +87,16 @@ pub fn find(stages: [Stage], bands: [Band]) -> List<Breach> {
     invariant found.is_empty()
       == every position in 0..at { is_clear(position, stages[position], bands, overrun_stages) }
 
-    found.append(stage_breaches(at, stage, bands, in_order, overrun_stages))
+    added = stage_breaches(at, stage, bands, in_order, overrun_stages)
+    prove every position in 0..stages.size {
+      every index in 0..bands.size {
+        every fault: Fault {
+          if added.has(:in_band(position, index, fault)) { position == at }
+        }
+      }
+    }
+
+    found.append(added)
   }
 
   prove every stage in stages {
