@@ -1,22 +1,6 @@
 #!/bin/sh
-# Tests the output and exit codes of the built program, $PROGRAM. It runs in an empty folder.
-set -eu
-
-# Runs a command, saves what it prints in the files out and err, and checks its exit code.
-expect_exit() {
-  expected_code=$1
-  shift
-  code=0
-  "$@" > out 2> err || code=$?
-  if [ "$code" != "$expected_code" ]; then
-    echo "$*: expected exit code $expected_code, but got $code: $(cat err)"
-    exit 1
-  fi
-}
-
-expect_text() {
-  grep -qF -- "$2" "$1" || { echo "expected '$2' in $1, but got: $(cat "$1")"; exit 1; }
-}
+# Tests the output and exit codes of the built program.
+. "$(dirname "$0")/helpers.sh"
 
 # Program 1 heats to 620 C at 100 C/h, and program 2 links to itself.
 printf 'FPRG\001\002\001BISQUE      \001\021\154\002\144\000\002STUCK       \001\140\002\144\176' > kiln.fp
@@ -47,10 +31,7 @@ expect_text err 'endless loop'
 # Input that's longer than the format allows is refused, without being read to its end.
 { head -c 50000000 /dev/zero && touch all_read; } 2> /dev/null |
   expect_exit 3 "$PROGRAM" /dev/stdin 1 --limits limits.csv --material clay
-if [ -e all_read ]; then
-  echo "all 50 MB were read"
-  exit 1
-fi
+[ ! -e all_read ] || fail "all 50 MB were read"
 
 if [ -w /dev/full ]; then
   expect_exit 5 sh -c '"$PROGRAM" kiln.fp 1 --limits limits.csv --material clay > /dev/full'

@@ -1,24 +1,22 @@
 #!/bin/sh
 # Checks that the sample file is what its source writes, and that its programs end as README.md says.
-set -eu
-root=$(dirname "$0")/..
+. "$(dirname "$0")/helpers.sh"
 
-cc -I"$root/legacy" -o make_kiln "$root/samples/make_kiln.c" "$root/legacy/fp_write.c" "$root/legacy/fp_crc.c"
-./make_kiln > kiln.fp
+pack "$root/samples/make_kiln.c" kiln.fp
 cmp kiln.fp "$root/samples/kiln.fp"
+cp "$root/samples/limits.csv" "$root/samples/soaks.csv" .
 
-exit_code_of() {
-  code=0
-  "$PROGRAM" kiln.fp "$1" --limits "$root/samples/limits.csv" --material porcelain >&2 || code=$?
-  echo "$code"
-}
+# The programs that make_kiln.c writes.
+porcelain=1
+quick_glaze=2
+keep_warm=3
 
-test "$(exit_code_of 1) $(exit_code_of 2) $(exit_code_of 3)" = "0 1 3"
+expect_exit 0 "$PROGRAM" kiln.fp $porcelain --limits limits.csv --material porcelain
+expect_exit 1 "$PROGRAM" kiln.fp $quick_glaze --limits limits.csv --material porcelain
+expect_exit 3 "$PROGRAM" kiln.fp $keep_warm --limits limits.csv --material porcelain
 
 # The example of soaks.
-code=0
-"$PROGRAM" kiln.fp 1 --limits "$root/samples/soaks.csv" --material porcelain > out || code=$?
-test "$code" = 1
+expect_exit 1 "$PROGRAM" kiln.fp $porcelain --limits soaks.csv --material porcelain
 tail -n 4 out > ending
 diff - ending <<REPORT
 Longest soak in binder (300 to 550 °C) before passing 600 °C: 4:10:00 from step 3, needs 300 min.
@@ -28,11 +26,9 @@ Longest soak in peak (1200 to 1300 °C): 1:34:00 from step 4, needs 90 min.
 REPORT
 
 # The examples of when to start.
-start_of() {
-  "$PROGRAM" kiln.fp "$1" --limits "$root/samples/limits.csv" --material porcelain --ready-by 06:00 |
-    grep '^To finish'
-}
+expect_exit 0 "$PROGRAM" kiln.fp $porcelain --limits limits.csv --material porcelain --ready-by 06:00
+test "$(grep '^To finish' out)" = "To finish by 06:00, start by 22:12, 2 days before."
 
 caveat='at the latest. It may still finish late, since a wait has no fixed length.'
-test "$(start_of 1)" = "To finish by 06:00, start by 22:12, 2 days before."
-test "$(start_of 2)" = "To finish by 06:00, start by 02:40, 1 day before, $caveat"
+expect_exit 1 "$PROGRAM" kiln.fp $quick_glaze --limits limits.csv --material porcelain --ready-by 06:00
+test "$(grep '^To finish' out)" = "To finish by 06:00, start by 02:40, 1 day before, $caveat"
