@@ -12,8 +12,31 @@ quick_glaze=2
 keep_warm=3
 
 expect_exit 0 "$PROGRAM" kiln.fp $porcelain --limits limits.csv --material porcelain
-expect_exit 1 "$PROGRAM" kiln.fp $quick_glaze --limits limits.csv --material porcelain
 expect_exit 3 "$PROGRAM" kiln.fp $keep_warm --limits limits.csv --material porcelain
+
+# The first example.
+expect_exit 1 "$PROGRAM" kiln.fp $quick_glaze --limits limits.csv --material porcelain
+diff - out <<REPORT
+Program 2: QUICK GLAZE
+Expanded to 10 steps, the same as the old reader's.
+
+ step  segment        start     length  from °C  to °C  gas       action
+    1  2/1          0:00:00    7:00:00       20   1000  air       ramp at 140 °C/h
+    2  2/2          7:00:00       open     1000   1000  air       wait for the load
+    3  2/3        >=7:00:00    0:00:00     1000   1000  nitrogen  switch gas
+    4  2/4        >=7:00:00    1:47:09     1000   1250  nitrogen  ramp at 140 °C/h
+    5  2/5        >=8:47:09    1:00:00     1250   1150  nitrogen  ramp at 100 °C/h
+    6  2/4        >=9:47:09    1:00:00     1150   1250  nitrogen  ramp at 100 °C/h
+    7  2/5       >=10:47:09    1:00:00     1250   1150  nitrogen  ramp at 100 °C/h
+    8  9/1       >=11:47:09    3:32:00     1150    620  nitrogen  ramp at 150 °C/h
+    9  9/2       >=15:19:09    0:00:00      620    620  air       switch gas
+   10  9/3       >=15:19:09   12:00:00      620     20  air       ramp at 50 °C/h
+
+Finishes after 27:19:09 at the earliest, since a wait has no fixed length.
+
+1 breach of the limits for porcelain (4 bands).
+  step 1 (program 2, segment 1): heats at 140 °C/h in quartz inversion (550 to 600 °C), where the limit is 60 °C/h
+REPORT
 
 # The example of soaks.
 expect_exit 1 "$PROGRAM" kiln.fp $porcelain --limits soaks.csv --material porcelain
