@@ -1,4 +1,5 @@
-// A slow model of a firing, from NOTES.md and legacy/fprog.h. It shares no code with either reader.
+// A slow model of a firing, from README.md, NOTES.md and legacy/fprog.h. It shares no code with
+// either reader.
 import ./expander { Refusal }
 import ./programs { Celsius, Gas, Instruction, Minutes, Program, ProgramNumber, Rate }
 import ./steps { Action, Place, Step }

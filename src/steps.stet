@@ -2,7 +2,7 @@
 // reader and the new one give these.
 import ./programs { Celsius, Event, Gas, Minutes, ProgramNumber, Rate, SegmentNumber }
 
-// A few nested repeats can unfold into more steps than could ever be printed (see NOTES.md).
+// A few nested repeats can unfold into more steps than could ever be printed (see README.md).
 pub const max_steps = 1_000_000
 
 pub type StepLimit = Int where 0 <= it <= max_steps
