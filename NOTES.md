@@ -66,5 +66,5 @@ These are the ones that neither SPEC.md nor README.md gives.
   subscripts and full-width letters (Al₂O₃ is Al2O3). Any other spelling is another material.
 - The curled quotes `“`, `”`, `„` and `‟` count as `"`, and `‘`, `’`, `‚` and `‛` as `'`. Angle quotes
   are another spelling.
-- The four forms of `i` are one letter whatever the language, and even if the dot is typed as a
+- `i`, `I`, `İ` and `ı` are one letter whatever the language, and even if the dot is typed as a
   separate character. Other accents count, so `cini` isn't `çini`.

@@ -93,8 +93,8 @@ so the highest band's top is the material's maximum.
 the time that's allowed.
 
 **A row that only asks for a soak can hide a gap between bands.** It's still a band, so its
-temperatures count as covered, though it sets no limit on them. Keep it within the material's other
-bands, or it can also raise the maximum.
+temperatures count as covered, though it sets no limit on them. It can raise the material's
+maximum too, so keep it to temperatures that other rows cover.
 
 ### Materials' names
 **A misspelled name is another material, whose rows don't apply.** The file can't tell a slip from a
@@ -126,7 +126,9 @@ A cut between rows can't be seen, and gets no warning.
 ## How a firing is judged
 ### Steps
 A firing starts at 20 °C in air, with no rate or hold time set. A segment that gives no rate or hold
-time inherits the last one that ran. A firing of more than 1,000,000 steps is refused as too long.
+time inherits the last one that was given, in the order that steps run. A gas switch takes no time,
+and a wait stays at the temperature that it began at. A firing of more than 1,000,000 steps is refused
+as too long.
 
 A link goes on in the other program, and doesn't come back. **Segments after a link never run, and
 get no warning.**

@@ -1,8 +1,6 @@
 // When the command says to start, with --ready-by.
 import server/scenarios { CommandResult }
-import ./fixtures {
-  clay, csv_of, file_of, header, heat, hold, porcelain, program, soak_columns, wait,
-}
+import ./fixtures { csv_of, file_of, header, heat, hold, porcelain, program, soak_columns, wait }
 import ./main { checking, from_finish, furnace, stopped }
 import ./old_writer { OldWriter }
 import ./programs { Segment }
